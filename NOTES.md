@@ -1,0 +1,18 @@
+# Notes
+
+## Open questions about the spec
+- **Does the smallest allowed size count the overlap?** The spec says that the limit does, and is
+  silent on the other end of the range. Here both ends count it.
+- **What if no boundary is in the allowed range?** That happens when a chunk is still too small and
+  its next item doesn't fit. Here the chunk ends before that item, as near to the range as it can.
+- **Should the repeated context begin at a strong boundary too?** The spec only asks that of cuts.
+  Here the context is as long as the limits allow, so it may begin in mid-sentence.
+
+## Rules that must always hold
+1. Every item is owned by exactly one chunk, and the chunks keep the items' order.
+2. No chunk exceeds the limit, counting its overlap, unless it's a single oversized item. Such a
+   chunk is flagged, and no other is.
+3. A cut is in its allowed range if any boundary is, and never passes over a stronger one there.
+4. A chunk repeats only the end of the chunk before it, and no more than the overlap that I asked for.
+5. Reassembling gives me one result for each item, in order, from the chunk that owns it. Results
+   that don't line up with the chunks are refused.

@@ -1,0 +1,4 @@
+# seams
+
+A Stet package that cuts a long list into size-limited, optionally overlapping chunks, at the
+strongest boundaries that it can.

@@ -1,0 +1,4 @@
+// Cuts a long list into size-limited, optionally overlapping chunks, at the strongest boundaries
+// that it can.
+
+pub module
