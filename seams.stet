@@ -2,3 +2,5 @@
 // that it can.
 
 pub module
+
+part limits

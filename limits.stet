@@ -1,0 +1,37 @@
+// How large a chunk may be, and how much of the chunk before it it may repeat.
+
+part of seams
+
+// All three are in the unit of the items' sizes, such as bytes, tokens or milliseconds. Both
+// min_size and max_size count the items that a chunk repeats.
+pub type Limits {
+  pub readonly max_size: Int,
+  pub readonly overlap: Int,
+  pub readonly min_size: Int,
+} where 0 <= overlap < max_size and 0 <= min_size <= max_size
+
+pub type LimitsError = max_size(Int) | overlap(Int) | min_size(Int)
+
+LimitsError is Shown {
+  fn text(self) -> Text {
+    match self {
+      :max_size(given) => "max_size is {given}, but has to be at least 1"
+      :overlap(given) => "overlap is {given}, but has to be at least 0 and less than max_size"
+      :min_size(given) => "min_size is {given}, but has to be from 0 to max_size"
+    }
+  }
+}
+
+// By default min_size is halfway from overlap to max_size, so that repeated items alone never make
+// a chunk large enough to cut.
+pub fn Limits.new(max_size: Int, overlap: Int = 0, min_size: Int? = none) -> Limits
+    fails LimitsError {
+  if max_size < 1 { fail :max_size(max_size) }
+
+  // An overlap as large as a chunk would leave no room for new items.
+  if not (0 <= overlap < max_size) { fail :overlap(overlap) }
+
+  smallest = min_size else (max_size - (max_size - overlap) / 2)
+  if not (0 <= smallest <= max_size) { fail :min_size(smallest) }
+  Limits { max_size, overlap, min_size: smallest }
+}

@@ -1,0 +1,26 @@
+test "min_size is halfway from the overlap to max_size, unless it's given" {
+  expect Limits(100).min_size == 50
+  expect Limits(100, overlap: 20).min_size == 60
+  expect Limits(100, overlap: 99).min_size == 100
+  expect Limits(1).min_size == 1
+  expect Limits(100, min_size: each(0, 100)) succeeds
+  expect Limits(100, overlap: 20, min_size: 7) == Limits { max_size: 100, overlap: 20, min_size: 7 }
+}
+
+test "the largest limits don't overflow" {
+  most = Int.max_value()
+  expect Limits(most, overlap: most - 1).min_size == most
+}
+
+expect Limits(0) fails :max_size(0)
+expect Limits(10, overlap: -1) fails :overlap(-1)
+expect Limits(10, overlap: 10) fails :overlap(10)
+expect Limits(10, min_size: -1) fails :min_size(-1)
+expect Limits(10, min_size: 11) fails :min_size(11)
+
+expect "{LimitsError.max_size(0)}" == "max_size is 0, but has to be at least 1"
+
+expect "{LimitsError.overlap(10)}"
+  == "overlap is 10, but has to be at least 0 and less than max_size"
+
+expect "{LimitsError.min_size(11)}" == "min_size is 11, but has to be from 0 to max_size"
