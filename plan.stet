@@ -1,0 +1,16 @@
+// The chunks that a list was cut into.
+
+part of seams
+
+// The items from `start` up to `end`.
+pub type Chunk {
+  pub readonly start: Size,
+  pub readonly end: Size,
+  // The total of its items' sizes.
+  pub readonly size: Int,
+  // Whether it's a single item that's larger than max_size.
+  pub readonly is_oversized: Bool,
+} where start < end
+
+// A plan holds positions and not items, so it copies nothing from the list.
+pub type Plan { pub readonly chunks: List<Chunk>, pub readonly item_count: Size }

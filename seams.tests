@@ -1,0 +1,56 @@
+fn ends(sizes: [Int], strengths: [Int], limits: Limits) -> List<Int> {
+  split_measured(sizes, strengths, limits).chunks.map(chunk => Int(chunk.end))
+}
+
+test "an empty list has no chunks" { expect ends([], [], Limits(5)) == [] }
+
+test "a list that fits isn't cut, however strong its boundaries are" {
+  expect ends([2, 2, 1], [9, 9], Limits(5)) == [3]
+}
+
+test "the cut is at the strongest boundary in the range, including both of its ends" {
+  limits = Limits(4, min_size: 2)
+  expect ends([1; 6], [0, 5, 1, 1, 0], limits) == [2, 6]
+  expect ends([1; 6], [0, 1, 5, 1, 0], limits) == [3, 6]
+  expect ends([1; 6], [0, 1, 1, 5, 0], limits) == [4, 6]
+}
+
+test "a stronger boundary outside the range is ignored" {
+  expect ends([1; 6], [9, 1, 2, 1, 9], Limits(4, min_size: 2)) == [3, 6]
+}
+
+test "the last of equally strong boundaries wins" {
+  expect ends([1; 6], [-3, -3, -3, -7, 0], Limits(4, min_size: 1)) == [3, 6]
+}
+
+test "with no boundary in the range, a chunk takes all that fits" {
+  expect ends([1, 1, 9, 1], [9, 0, 0], Limits(10, min_size: 5)) == [2, 4]
+}
+
+test "an oversized item is alone and flagged, even among items of no size" {
+  chunks = split_measured([0, 6, 0, 5, 7], [0; 4], Limits(5)).chunks
+  expect chunks.map(chunk => (Int(chunk.end), chunk.size, chunk.is_oversized))
+    == [(1, 0, false), (2, 6, true), (4, 5, false), (5, 7, true)]
+}
+
+test "sizes may add up to more than an Int holds" {
+  most = Int.max_value()
+  expect ends([most, most, 1, most - 1], [most, Int.min_value(), 0], Limits(most)) == [1, 2, 4]
+}
+
+test "a negative size is refused" {
+  expect split_measured([1, -2, -3], [0, 0], Limits(5)) fails NegativeSize { item: 1, size: -2 }
+  expect "{NegativeSize { item: 1, size: -2 }}" == "item 1 has a negative size, -2"
+}
+
+test "there has to be one strength for each boundary" {
+  expect split_measured([1, 1], [0, 0], Limits(5)) fails WrongStrengthCount {
+    expected: 1,
+    given: 2,
+  }
+
+  expect split_measured([1, 1], [], Limits(5)) fails WrongStrengthCount { expected: 1, given: 0 }
+  expect split_measured([], [0], Limits(5)) fails WrongStrengthCount { expected: 0, given: 1 }
+  expect "{WrongStrengthCount { expected: 1, given: 2 }}"
+    == "expected a strength for each boundary, 1 in all, but got 2"
+}
