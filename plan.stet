@@ -2,15 +2,17 @@
 
 part of seams
 
-// The items from `start` up to `end`.
+// The items from `start` up to `end`. It owns those from `owned_start` on, and merely repeats the
+// ones before that, for context.
 pub type Chunk {
   pub readonly start: Size,
+  pub readonly owned_start: Size,
   pub readonly end: Size,
-  // The total of its items' sizes.
+  // The total of its items' sizes, including the repeated ones.
   pub readonly size: Int,
   // Whether it's a single item that's larger than max_size.
   pub readonly is_oversized: Bool,
-} where start < end
+} where start <= owned_start < end
 
 // A plan holds positions and not items, so it copies nothing from the list.
 pub type Plan { pub readonly chunks: List<Chunk>, pub readonly item_count: Size }

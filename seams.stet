@@ -32,11 +32,11 @@ pub fn split_measured(sizes: [Int], strengths: [Int], limits: Limits) -> Plan
   }
 
   survey = Survey(sizes, strengths)
-  var chunks = List<Chunk>(), done: Size = 0
+  var chunks = List<Chunk>(), previous_start: Size = 0, done: Size = 0
   while done < sizes.size {
-    chunk = survey.chunk_at(done, limits)
+    chunk = survey.next_chunk(previous_start, done, limits)
     chunks.push(chunk)
-    done = chunk.end
+    (previous_start, done) = (chunk.start, chunk.end)
   }
 
   Plan { chunks, item_count: sizes.size }

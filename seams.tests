@@ -2,6 +2,12 @@ fn ends(sizes: [Int], strengths: [Int], limits: Limits) -> List<Int> {
   split_measured(sizes, strengths, limits).chunks.map(chunk => Int(chunk.end))
 }
 
+// Each chunk's start, owned start and end.
+fn spans(sizes: [Int], strengths: [Int], limits: Limits) -> List<(Int, Int, Int)> {
+  chunks = split_measured(sizes, strengths, limits).chunks
+  chunks.map(chunk => (Int(chunk.start), Int(chunk.owned_start), Int(chunk.end)))
+}
+
 test "an empty list has no chunks" { expect ends([], [], Limits(5)) == [] }
 
 test "a list that fits isn't cut, however strong its boundaries are" {
@@ -31,6 +37,31 @@ test "an oversized item is alone and flagged, even among items of no size" {
   chunks = split_measured([0, 6, 0, 5, 7], [0; 4], Limits(5)).chunks
   expect chunks.map(chunk => (Int(chunk.end), chunk.size, chunk.is_oversized))
     == [(1, 0, false), (2, 6, true), (4, 5, false), (5, 7, true)]
+}
+
+test "a chunk repeats as many whole items as fit in the overlap, and they count toward its limit" {
+  expect spans([2; 7], [0; 6], Limits(8, overlap: 5)) == [(0, 0, 4), (2, 4, 6), (4, 6, 7)]
+  expect spans([2; 5], [0; 4], Limits(8, overlap: 1)) == [(0, 0, 4), (4, 4, 5)]
+}
+
+test "repeated items count toward min_size, but a chunk always owns an item" {
+  expect spans([1; 7], [0, 0, 0, 9, 5, 1], Limits(4, overlap: 2, min_size: 3))
+    == [(0, 0, 4), (2, 4, 5), (3, 5, 7)]
+  expect spans([1; 4], [9, 5, 1], Limits(3, overlap: 2, min_size: 0))
+    == [(0, 0, 1), (0, 1, 2), (0, 2, 3), (1, 3, 4)]
+}
+
+test "the context shrinks to make room for a large item" {
+  expect spans([1, 1, 1, 4], [0; 3], Limits(5, overlap: 3)) == [(0, 0, 3), (2, 3, 4)]
+}
+
+test "an oversized item has no context, and is never repeated" {
+  expect spans([1, 0, 9, 1], [0; 3], Limits(5, overlap: 4)) == [(0, 0, 2), (2, 2, 3), (3, 3, 4)]
+}
+
+test "with no overlap, not even an item of no size is repeated" {
+  expect spans([2, 0, 2], [0, 0], Limits(2)) == [(0, 0, 2), (2, 2, 3)]
+  expect spans([2, 0, 2], [0, 0], Limits(2, overlap: 1)) == [(0, 0, 2), (1, 2, 3)]
 }
 
 test "sizes may add up to more than an Int holds" {

@@ -1,5 +1,5 @@
-// Measures the items and their boundaries once, so that each cut takes time only for the items that
-// its chunk owns.
+// Measures the items and their boundaries once, so that all of the cuts together take linear time,
+// whatever the limits and the strengths are.
 
 part of seams
 
@@ -35,19 +35,34 @@ fn find_rivals(strengths: [Int]) -> List<Size> {
 
 fn Survey.size(self, start: Size, end: Size) -> i128 { @totals[end] - @totals[start] }
 
-// Returns the chunk that begins with the given item.
-fn Survey.chunk_at(self, start: Size, limits: Limits) -> Chunk {
-  is_oversized = @size(start, start + 1) > limits.max_size
-  end = if is_oversized { start + 1 } else { @best_end(start, limits) }
-  Chunk { start, end, size: Int(@size(start, end)), is_oversized }
+// Returns the chunk that owns the items from `owned_start` on. The chunk before it began at
+// `previous_start`.
+fn Survey.next_chunk(self, previous_start: Size, owned_start: Size, limits: Limits) -> Chunk {
+  start = @context_start(previous_start, owned_start, limits)
+  is_oversized = @size(owned_start, owned_start + 1) > limits.max_size
+  end = if is_oversized { owned_start + 1 } else { @best_end(start, owned_start, limits) }
+  Chunk { start, owned_start, end, size: Int(@size(start, end)), is_oversized }
 }
 
-fn Survey.best_end(self, start: Size, limits: Limits) -> Size {
+// Searches forward, so that over the whole list it passes each item only once.
+fn Survey.context_start(self, previous_start: Size, owned_start: Size, limits: Limits) -> Size {
+  // Items of no size would fit even in this overlap, but the caller has asked for no repeats.
+  if limits.overlap == 0 { return owned_start }
+
+  for start in previous_start..owned_start {
+    leaves_room = @size(start, owned_start + 1) <= limits.max_size
+    if leaves_room and @size(start, owned_start) <= limits.overlap { return start }
+  }
+
+  owned_start
+}
+
+fn Survey.best_end(self, start: Size, owned_start: Size, limits: Limits) -> Size {
   item_count = @totals.size - 1
   if @size(start, item_count) <= limits.max_size { return item_count }
 
   // Grow the chunk until it's large enough, or its next item doesn't fit.
-  var last = start
+  var last = owned_start
   while @size(start, last + 1) < limits.min_size and @size(start, last + 2) <= limits.max_size {
     last += 1
   }
