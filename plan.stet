@@ -14,5 +14,31 @@ pub type Chunk {
   pub readonly is_oversized: Bool,
 } where start <= owned_start < end
 
+// Each of these three takes the whole list that was cut, and returns a part of it without copying.
+
+// Returns all of the chunk's items: the repeated ones, and then those that it owns.
+pub fn Chunk.items<T>(self, list: [T]) -> [T] {
+  from list
+  require @end <= list.size
+
+  list[@start..@end]
+}
+
+// Returns the items that an earlier chunk owns, and that this one has only for context.
+pub fn Chunk.repeated<T>(self, list: [T]) -> [T] {
+  from list
+  require @end <= list.size
+
+  list[@start..@owned_start]
+}
+
+// Returns the items that this chunk owns. There's always at least one.
+pub fn Chunk.owned<T>(self, list: [T]) -> [T] {
+  from list
+  require @end <= list.size
+
+  list[@owned_start..@end]
+}
+
 // A plan holds positions and not items, so it copies nothing from the list.
 pub type Plan { pub readonly chunks: List<Chunk>, pub readonly item_count: Size }

@@ -18,6 +18,16 @@ WrongStrengthCount is Shown {
   }
 }
 
+// Cuts `items` into chunks. `rate` is given the items on either side of a boundary, and returns a
+// higher number for a better place to cut. `size_of` is called once for each item, and `rate` once
+// for each boundary.
+pub fn split<T>(items: [T], limits: Limits, size_of: fn(T) -> Int, rate: fn(T, T) -> Int) -> Plan
+    fails NegativeSize {
+  sizes = items.map(item => size_of(item))
+  strengths = List.filled_by(max(items.size - 1, 0), at => rate(items[at], items[at + 1]))
+  make_plan(sizes, strengths, limits)
+}
+
 // Cuts a list whose items and boundaries have already been measured. strengths[i] rates the
 // boundary between items i and i + 1, and a higher number is a better place to cut.
 pub fn split_measured(sizes: [Int], strengths: [Int], limits: Limits) -> Plan
@@ -27,6 +37,10 @@ pub fn split_measured(sizes: [Int], strengths: [Int], limits: Limits) -> Plan
     fail WrongStrengthCount { expected: boundary_count, given: strengths.size }
   }
 
+  make_plan(sizes, strengths, limits)
+}
+
+fn make_plan(sizes: [Int], strengths: [Int], limits: Limits) -> Plan fails NegativeSize {
   if sizes.find_where(size => size < 0) is some(item) {
     fail NegativeSize { item, size: sizes[item] }
   }

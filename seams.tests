@@ -85,3 +85,58 @@ test "there has to be one strength for each boundary" {
   expect "{WrongStrengthCount { expected: 1, given: 2 }}"
     == "expected a strength for each boundary, 1 in all, but got 2"
 }
+
+fn rate_words(before: Str, _after: Str) -> Int {
+  if before.ends_with(".") { 2 } else if before.ends_with(",") { 1 } else { 0 }
+}
+
+test "a full stop outranks a later comma, and a comma outranks a space" {
+  words = "It rained all day. We read, we slept and then, at last, the sun came out.".words().list()
+  plan = split(words, Limits(7, overlap: 1, min_size: 3), _ => 1, rate_words)
+  expect plan.chunks.map(chunk => (chunk.repeated(words).join(" "), chunk.owned(words).join(" ")))
+    == [
+      ("", "It rained all day."),
+      ("day.", "We read, we slept and then,"),
+      ("then,", "at last, the sun came out."),
+    ]
+
+  expect plan.chunks[2].items(words).join(" ") == "then, at last, the sun came out."
+}
+
+data Segment { starts_at: Int, ends_at: Int }
+
+test "a rating sees the items on both sides, in order" {
+  segments = [(0, 4), (5, 9), (20, 24), (25, 29), (30, 34)].map(((starts_at, ends_at)) => Segment {
+    starts_at,
+    ends_at,
+  })
+
+  plan = split(
+    segments,
+    Limits(16),
+    segment => segment.ends_at - segment.starts_at,
+    (before, after) => after.starts_at - before.ends_at,
+  )
+  expect plan.chunks.map(chunk => Int(chunk.end)) == [2, 5]
+}
+
+test "each item is measured once, and each boundary is rated once" {
+  var measured = List<Int>(), rated = List<(Int, Int)>()
+  _ = split(
+    [1, 2, 3],
+    Limits(2, overlap: 1),
+    item => {
+      measured.push(item)
+      1
+    },
+    (before, after) => {
+      rated.push((before, after))
+      0
+    },
+  )
+
+  expect measured == [1, 2, 3] and rated == [(1, 2), (2, 3)]
+}
+
+expect split(List<Int>(), Limits(5), item => item, (_, _) => 0).chunks.is_empty()
+expect split([3, -1], Limits(5), item => item, (_, _) => 0) fails NegativeSize { item: 1, size: -1 }
