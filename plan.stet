@@ -42,3 +42,40 @@ pub fn Chunk.owned<T>(self, list: [T]) -> [T] {
 
 // A plan holds positions and not items, so it copies nothing from the list.
 pub type Plan { pub readonly chunks: List<Chunk>, pub readonly item_count: Size }
+
+pub data WrongChunkCount { expected: Size, given: Size }
+pub data WrongResultCount { chunk: Size, expected: Size, given: Size }
+
+WrongChunkCount is Shown {
+  fn text(self) -> Text {
+    "expected a list of results for each chunk, {@expected} in all, but got {@given}"
+  }
+}
+
+WrongResultCount is Shown {
+  fn text(self) -> Text {
+    "expected a result for each item of chunk {@chunk}, {@expected} in all, but got {@given}"
+  }
+}
+
+// Joins the chunks' results into a list that has one for each item, from the chunk that owns it.
+// results[k] has a result for each item of chunk k, including those that it repeats.
+pub fn Plan.reassemble<R: Owned>(self, take results: List<List<R>>) -> List<R>
+    fails WrongChunkCount | WrongResultCount {
+  if results.size != @chunks.size {
+    fail WrongChunkCount { expected: @chunks.size, given: results.size }
+  }
+
+  var joined = List<R>()
+  for at, chunk in @chunks {
+    // One result too many or too few would shift the rest onto the wrong items.
+    expected = chunk.end - chunk.start
+    if results[at].size != expected {
+      fail WrongResultCount { chunk: at, expected, given: results[at].size }
+    }
+
+    joined.append(results[at].split_off(chunk.owned_start - chunk.start))
+  }
+
+  joined
+}

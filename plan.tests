@@ -1,0 +1,48 @@
+// Its chunks have items 0 to 2, and 2 to 4.
+fn overlapping_plan() -> Plan { split_measured([1; 5], [0; 4], Limits(3, overlap: 1)) }
+
+test "a repeated item's result comes from the chunk that owns it" {
+  results: List<List<Text>> = [["a", "b", "c"], ["repeat", "d", "e"]]
+  expect overlapping_plan().reassemble(results) == ["a", "b", "c", "d", "e"]
+}
+
+test "an empty list reassembles to an empty list" {
+  expect split_measured([], [], Limits(3)).reassemble(List<List<Int>>()) == []
+}
+
+test "a missing or extra chunk is refused" {
+  plan = overlapping_plan()
+  expect plan.reassemble<Int>([[1, 2, 3]]) fails WrongChunkCount { expected: 2, given: 1 }
+  expect plan.reassemble<Int>([[1, 2, 3], [3, 4, 5], []]) fails WrongChunkCount {
+    expected: 2,
+    given: 3,
+  }
+
+  expect "{WrongChunkCount { expected: 2, given: 1 }}"
+    == "expected a list of results for each chunk, 2 in all, but got 1"
+}
+
+test "a missing or extra result is refused, even if the total is right" {
+  plan = overlapping_plan()
+  expect plan.reassemble<Int>([[1, 2, 3], [4, 5]]) fails WrongResultCount {
+    chunk: 1,
+    expected: 3,
+    given: 2,
+  }
+
+  expect plan.reassemble<Int>([[1, 2, 3, 3], [4, 5]]) fails WrongResultCount {
+    chunk: 0,
+    expected: 3,
+    given: 4,
+  }
+
+  expect "{WrongResultCount { chunk: 1, expected: 3, given: 2 }}"
+    == "expected a result for each item of chunk 1, 3 in all, but got 2"
+}
+
+data Item { name: Text, size: u8, strength: i8 }
+
+test "reassembling the chunks' own items gives the list back" (items: List<Item>, limits: Limits) {
+  plan = split(items, limits, item => item.size, (before, _) => before.strength)
+  expect plan.reassemble(plan.chunks.map(chunk => copy chunk.items(items))) == items
+}
