@@ -42,6 +42,9 @@ pub fn Chunk.owned<T>(self, list: [T]) -> [T] {
 
 // A plan holds positions and not items, so it copies nothing from the list.
 pub type Plan { pub readonly chunks: List<Chunk>, pub readonly item_count: Size }
+  // Every item is owned by exactly one chunk.
+  claim every item in 0..@item_count { owner_count(@chunks, item) == 1 }
+  claim are_in_order(@chunks, @item_count)
 
 pub data WrongChunkCount { expected: Size, given: Size }
 pub data WrongResultCount { chunk: Size, expected: Size, given: Size }

@@ -3,7 +3,7 @@
 
 pub module
 
-part limits, plan, survey
+part limits, plan, rules, survey
 
 pub data NegativeSize { item: Size, size: Int }
 pub data WrongStrengthCount { expected: Size, given: Size }
@@ -32,6 +32,11 @@ pub fn split<T>(items: [T], limits: Limits, size_of: fn(T) -> Int, rate: fn(T, T
 // boundary between items i and i + 1, and a higher number is a better place to cut.
 pub fn split_measured(sizes: [Int], strengths: [Int], limits: Limits) -> Plan
     fails NegativeSize | WrongStrengthCount {
+  claim fails == (strengths.size != max(sizes.size - 1, 0) or sizes.any(size => size < 0))
+  claim if succeeds { follows_rules(result, sizes, strengths, limits) }
+  claim never panics
+  claim terminates
+
   boundary_count = max(sizes.size - 1, 0)
   if strengths.size != boundary_count {
     fail WrongStrengthCount { expected: boundary_count, given: strengths.size }
@@ -41,6 +46,10 @@ pub fn split_measured(sizes: [Int], strengths: [Int], limits: Limits) -> Plan
 }
 
 fn make_plan(sizes: [Int], strengths: [Int], limits: Limits) -> Plan fails NegativeSize {
+  proved require strengths.size == max(sizes.size - 1, 0)
+  claim fails == sizes.any(size => size < 0)
+  claim if succeeds { follows_rules(result, sizes, strengths, limits) }
+
   if sizes.find_where(size => size < 0) is some(item) {
     fail NegativeSize { item, size: sizes[item] }
   }
@@ -48,6 +57,21 @@ fn make_plan(sizes: [Int], strengths: [Int], limits: Limits) -> Plan fails Negat
   survey = Survey(sizes, strengths)
   var chunks = List<Chunk>(), previous_start: Size = 0, done: Size = 0
   while done < sizes.size {
+    invariant previous_start <= done <= sizes.size and are_in_order(chunks, done)
+    invariant chunks.is_empty() or chunks[chunks.size - 1].start == previous_start
+    invariant not can_repeat(sizes, limits, previous_start - 1, done)
+    invariant every item in 0..sizes.size {
+      owner_count(chunks, item) == if item < done { 1 } else { 0 }
+    }
+
+    invariant every chunk in chunks {
+      keeps_limit(chunk, sizes, limits)
+        and is_best_end(sizes, strengths, limits, chunk.start, chunk.owned_start, chunk.end)
+        and is_full_context(sizes, limits, chunk.start, chunk.owned_start)
+    }
+
+    decreases sizes.size - done
+
     chunk = survey.next_chunk(previous_start, done, limits)
     chunks.push(chunk)
     (previous_start, done) = (chunk.start, chunk.end)

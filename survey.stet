@@ -9,13 +9,46 @@ type Survey {
   // rivals[i] is the first boundary after boundary i that's at least as strong, or else the last
   // item's position. Boundary i is the one that follows item i.
   rivals: List<Size>,
+  sizes: ProofOnly<List<Int>>,
+  strengths: ProofOnly<List<Int>>,
+}
+  claim are_totals(@totals, @sizes)
+  claim @rivals.size == @strengths.size == max(@sizes.size - 1, 0)
+  claim every at in 0..@rivals.size { is_rival(@strengths, at, @rivals[at]) }
+  // The totals never fall, so a longer run of items is never smaller.
+  claim every high in 0..@totals.size {
+    every low in 0..high { @totals[low] <= @totals[high] }
+  }
+
+spec fn are_totals(totals: [i128], sizes: [Int]) -> Bool {
+  totals.size == sizes.size + 1 and every at in 0..totals.size { totals[at] == sizes[..at].sum() }
+}
+
+spec fn is_rival(strengths: [Int], at: Int, rival: Int) -> Bool {
+  0 <= at < rival <= strengths.size
+    and (rival == strengths.size or strengths[rival] >= strengths[at])
+    and every between in at + 1..rival { strengths[between] < strengths[at] }
 }
 
 fn Survey.new(sizes: [Int], strengths: [Int]) -> Survey {
-  Survey { totals: running_totals(sizes), rivals: find_rivals(strengths) }
+  proved require strengths.size == max(sizes.size - 1, 0) and every size in sizes { size >= 0 }
+  claim result.sizes == sizes and result.strengths == strengths
+
+  Survey {
+    totals: running_totals(sizes),
+    rivals: find_rivals(strengths),
+    sizes: proof_only(sizes),
+    strengths: proof_only(strengths),
+  }
 }
 
 fn running_totals(sizes: [Int]) -> List<i128> {
+  proved require every size in sizes { size >= 0 }
+  claim are_totals(result, sizes)
+  claim every high in 0..result.size {
+    every low in 0..high { result[low] <= result[high] }
+  }
+
   var totals = List.filled(sizes.size + 1, i128(0))
   for at, size in sizes { totals[at + 1] = totals[at] + size }
   totals
@@ -23,21 +56,47 @@ fn running_totals(sizes: [Int]) -> List<i128> {
 
 // This takes linear time, since no later search visits a boundary that one search has passed.
 fn find_rivals(strengths: [Int]) -> List<Size> {
+  claim result.size == strengths.size
+  claim every at in 0..result.size { is_rival(strengths, at, result[at]) }
+
   var rivals: List<Size> = List.filled(strengths.size, strengths.size)
   for at in reverse 0..strengths.size {
+    invariant every done in at..strengths.size { is_rival(strengths, done, rivals[done]) }
+
     var rival = at + 1
-    while rival < strengths.size and strengths[rival] < strengths[at] { rival = rivals[rival] }
+    while rival < strengths.size and strengths[rival] < strengths[at] {
+      invariant at < rival <= strengths.size
+      invariant every between in at + 1..rival { strengths[between] < strengths[at] }
+      decreases strengths.size - rival
+
+      rival = rivals[rival]
+    }
+
     rivals[at] = rival
   }
 
   rivals
 }
 
-fn Survey.size(self, start: Size, end: Size) -> i128 { @totals[end] - @totals[start] }
+fn Survey.size(self, start: Size, end: Size) -> i128 {
+  proved require start <= end <= @sizes.size
+  claim result == size_between(@sizes, start, end)
+
+  @totals[end] - @totals[start]
+}
 
 // Returns the chunk that owns the items from `owned_start` on. The chunk before it began at
 // `previous_start`.
 fn Survey.next_chunk(self, previous_start: Size, owned_start: Size, limits: Limits) -> Chunk {
+  proved require previous_start <= owned_start < @sizes.size
+  proved require not can_repeat(@sizes, limits, previous_start - 1, owned_start)
+  claim result.owned_start == owned_start and result.start >= previous_start
+  claim keeps_limit(result, @sizes, limits)
+  claim is_best_end(@sizes, @strengths, limits, result.start, owned_start, result.end)
+  claim is_full_context(@sizes, limits, result.start, owned_start)
+  claim not can_repeat(@sizes, limits, result.start - 1, result.end)
+
+  proof @sizes_are_differences()
   start = @context_start(previous_start, owned_start, limits)
   is_oversized = @size(owned_start, owned_start + 1) > limits.max_size
   end = if is_oversized { owned_start + 1 } else { @best_end(start, owned_start, limits) }
@@ -46,10 +105,17 @@ fn Survey.next_chunk(self, previous_start: Size, owned_start: Size, limits: Limi
 
 // Searches forward, so that over the whole list it passes each item only once.
 fn Survey.context_start(self, previous_start: Size, owned_start: Size, limits: Limits) -> Size {
+  proved require previous_start <= owned_start < @sizes.size
+  proved require not can_repeat(@sizes, limits, previous_start - 1, owned_start)
+  claim previous_start <= result <= owned_start
+  claim is_full_context(@sizes, limits, result, owned_start)
+
   // Items of no size would fit even in this overlap, but the caller has asked for no repeats.
   if limits.overlap == 0 { return owned_start }
 
   for start in previous_start..owned_start {
+    invariant not can_repeat(@sizes, limits, start - 1, owned_start)
+
     leaves_room = @size(start, owned_start + 1) <= limits.max_size
     if leaves_room and @size(start, owned_start) <= limits.overlap { return start }
   }
@@ -58,16 +124,42 @@ fn Survey.context_start(self, previous_start: Size, owned_start: Size, limits: L
 }
 
 fn Survey.best_end(self, start: Size, owned_start: Size, limits: Limits) -> Size {
+  proved require start <= owned_start < @sizes.size
+  proved require size_between(@sizes, start, owned_start + 1) <= limits.max_size
+  claim is_best_end(@sizes, @strengths, limits, start, owned_start, result)
+  claim size_between(@sizes, start, result) <= limits.max_size
+
+  proof @sizes_are_differences()
   item_count = @totals.size - 1
   if @size(start, item_count) <= limits.max_size { return item_count }
 
   // Grow the chunk until it's large enough, or its next item doesn't fit.
   var last = owned_start
   while @size(start, last + 1) < limits.min_size and @size(start, last + 2) <= limits.max_size {
+    invariant owned_start <= last < item_count - 1 and @size(start, last + 1) <= limits.max_size
+    invariant last == owned_start or @size(start, last) < limits.min_size
+    decreases item_count - last
+
     last += 1
   }
 
   // Then move on to each boundary that's at least as strong, for as long as it's in reach.
-  while @size(start, @rivals[last] + 1) <= limits.max_size { last = @rivals[last] }
+  spec first = last
+  while @size(start, @rivals[last] + 1) <= limits.max_size {
+    invariant first <= last < item_count - 1 and @size(start, last + 1) <= limits.max_size
+    invariant every passed in first..last { @strengths[passed] <= @strengths[last] }
+    decreases item_count - last
+
+    last = @rivals[last]
+  }
+
   last + 1
+}
+
+proof fn Survey.sizes_are_differences(self) {
+  claim every end in 0..=@sizes.size {
+    every start in 0..=end {
+      size_between(@sizes, start, end) == @totals[end] - @totals[start]
+    }
+  }
 }

@@ -1,0 +1,96 @@
+// The rules for a chunk, in the terms that the claims use. Nothing here is compiled, and none of it
+// shares code with the search.
+
+part of seams
+
+// The total size of the items from `start` up to `end`.
+pub spec fn size_between(sizes: [Int], start: Int, end: Int) -> Int {
+  require 0 <= start <= end <= sizes.size
+
+  sizes[start..end].sum()
+}
+
+// The chunk reports its true size, counting its overlap. It's flagged exactly when that's over the
+// limit, and then it's a single item.
+pub spec fn keeps_limit(chunk: Chunk, sizes: [Int], limits: Limits) -> Bool {
+  chunk.end <= sizes.size
+    and chunk.size == size_between(sizes, chunk.start, chunk.end)
+    and chunk.is_oversized == (chunk.size > limits.max_size)
+    and (not chunk.is_oversized or chunk.end == chunk.start + 1)
+}
+
+// A chunk from `start` up to `end` is in the allowed range.
+pub spec fn is_in_range(sizes: [Int], limits: Limits, start: Int, end: Int) -> Bool {
+  require 0 <= start <= end <= sizes.size
+
+  limits.min_size <= size_between(sizes, start, end) <= limits.max_size
+}
+
+// A chunk that starts at `start`, and owns the items from `owned_start` on, should end at `end`.
+pub spec fn is_best_end(
+  sizes: [Int],
+  strengths: [Int],
+  limits: Limits,
+  start: Int,
+  owned_start: Int,
+  end: Int,
+) -> Bool {
+  if not (0 <= start <= owned_start < end <= sizes.size == strengths.size + 1) { return false }
+
+  // The end of the list isn't a cut, and there's no cut if the rest of the list fits.
+  if end == sizes.size { return true }
+  if size_between(sizes, start, sizes.size) <= limits.max_size { return false }
+
+  // A chunk is only too small if its next item doesn't fit.
+  if size_between(sizes, start, end) < limits.min_size
+      and size_between(sizes, start, end + 1) <= limits.max_size {
+    return false
+  }
+
+  // If any cut is in range then this one is, and it's the last of the strongest.
+  every other in owned_start + 1..sizes.size {
+    if is_in_range(sizes, limits, start, other) {
+      is_in_range(sizes, limits, start, end)
+        and strengths[other - 1] <= strengths[end - 1]
+        and (other <= end or strengths[other - 1] < strengths[end - 1])
+    }
+  }
+}
+
+// The items from `start` up to `owned_start` fit in the overlap, and leave room for an owned item.
+pub spec fn can_repeat(sizes: [Int], limits: Limits, start: Int, owned_start: Int) -> Bool {
+  0 <= start < owned_start < sizes.size
+    and limits.overlap > 0
+    and size_between(sizes, start, owned_start) <= limits.overlap
+    and size_between(sizes, start, owned_start + 1) <= limits.max_size
+}
+
+// A chunk repeats only what it may, and couldn't repeat one more item.
+pub spec fn is_full_context(sizes: [Int], limits: Limits, start: Int, owned_start: Int) -> Bool {
+  (start == owned_start or can_repeat(sizes, limits, start, owned_start))
+    and not can_repeat(sizes, limits, start - 1, owned_start)
+}
+
+pub spec fn follows_rules(plan: Plan, sizes: [Int], strengths: [Int], limits: Limits) -> Bool {
+  plan.item_count == sizes.size and every chunk in plan.chunks {
+    keeps_limit(chunk, sizes, limits)
+      and is_best_end(sizes, strengths, limits, chunk.start, chunk.owned_start, chunk.end)
+      and is_full_context(sizes, limits, chunk.start, chunk.owned_start)
+  }
+}
+
+// The chunks own the first `item_count` items, in order, with no gaps. Each repeats only items of
+// the one before it.
+pub spec fn are_in_order(chunks: [Chunk], item_count: Int) -> Bool {
+  if chunks.is_empty() { return item_count == 0 }
+  chunks[0].owned_start == 0
+    and chunks[chunks.size - 1].end == item_count
+    and (every chunk in chunks { chunk.end <= item_count })
+    and every at in 1..chunks.size {
+      chunks[at].owned_start == chunks[at - 1].end and chunks[at].start >= chunks[at - 1].start
+    }
+}
+
+pub spec fn owner_count(chunks: [Chunk], item: Int) -> Int {
+  chunks.count(chunk => chunk.owned_start <= item < chunk.end)
+}
