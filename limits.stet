@@ -26,6 +26,12 @@ LimitsError is Shown {
 // a chunk large enough to cut.
 pub fn Limits.new(max_size: Int, overlap: Int = 0, min_size: Int? = none) -> Limits
     fails LimitsError {
+  claim succeeds == (0 <= overlap < max_size and 0 <= (min_size else 0) <= max_size)
+  claim if succeeds { result.max_size == max_size and result.overlap == overlap }
+  claim if succeeds {
+    result.min_size == (min_size else (overlap + max_size + 1) / 2)
+  }
+
   if max_size < 1 { fail :max_size(max_size) }
 
   // An overlap as large as a chunk would leave no room for new items.

@@ -65,12 +65,30 @@ WrongResultCount is Shown {
 // results[k] has a result for each item of chunk k, including those that it repeats.
 pub fn Plan.reassemble<R: Owned>(self, take results: List<List<R>>) -> List<R>
     fails WrongChunkCount | WrongResultCount {
+  claim succeeds
+    == (old results.size == @chunks.size
+      and every at, chunk in @chunks { (old results)[at].size == chunk.end - chunk.start })
+  claim if succeeds {
+    result.size == @item_count and has_owners_results(result, @chunks, old results)
+  }
+
+  claim never panics
+
   if results.size != @chunks.size {
     fail WrongChunkCount { expected: @chunks.size, given: results.size }
   }
 
   var joined = List<R>()
   for at, chunk in @chunks {
+    invariant results.size == @chunks.size
+    invariant every later in at..results.size { identical(results[later], (old results)[later]) }
+    invariant every done in 0..at {
+      (old results)[done].size == @chunks[done].end - @chunks[done].start
+    }
+
+    invariant joined.size == if at == 0 { 0 } else { @chunks[at - 1].end }
+    invariant has_owners_results(joined, @chunks[..at], old results)
+
     // One result too many or too few would shift the rest onto the wrong items.
     expected = chunk.end - chunk.start
     if results[at].size != expected {

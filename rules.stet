@@ -94,3 +94,14 @@ pub spec fn are_in_order(chunks: [Chunk], item_count: Int) -> Bool {
 pub spec fn owner_count(chunks: [Chunk], item: Int) -> Int {
   chunks.count(chunk => chunk.owned_start <= item < chunk.end)
 }
+
+// Each item that one of the chunks owns has the result which that chunk gave for it.
+pub spec fn has_owners_results<R: Exact>(joined: [R], chunks: [Chunk], results: [List<R>]) -> Bool {
+  chunks.size <= results.size and every at, chunk in chunks {
+    chunk.end <= joined.size
+      and chunk.end - chunk.start == results[at].size
+      and every item in chunk.owned_start..chunk.end {
+        identical(joined[item], results[at][item - chunk.start])
+      }
+  }
+}

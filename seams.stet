@@ -23,6 +23,16 @@ WrongStrengthCount is Shown {
 // for each boundary.
 pub fn split<T>(items: [T], limits: Limits, size_of: fn(T) -> Int, rate: fn(T, T) -> Int) -> Plan
     fails NegativeSize {
+  claim fails == items.any(item => size_of(item) < 0)
+  claim if succeeds {
+    follows_rules(
+      result,
+      items.map(item => size_of(item)),
+      range_list(0, max(items.size - 1, 0)).map(at => rate(items[at], items[at + 1])),
+      limits,
+    )
+  }
+
   sizes = items.map(item => size_of(item))
   strengths = List.filled_by(max(items.size - 1, 0), at => rate(items[at], items[at + 1]))
   make_plan(sizes, strengths, limits)
