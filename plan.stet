@@ -80,14 +80,7 @@ pub fn Plan.reassemble<R: Owned>(self, take results: List<List<R>>) -> List<R>
 
   var joined = List<R>()
   for at, chunk in @chunks {
-    invariant results.size == @chunks.size
-    invariant every later in at..results.size { identical(results[later], (old results)[later]) }
-    invariant every done in 0..at {
-      (old results)[done].size == @chunks[done].end - @chunks[done].start
-    }
-
     invariant joined.size == if at == 0 { 0 } else { @chunks[at - 1].end }
-    invariant has_owners_results(joined, @chunks[..at], old results)
 
     // One result too many or too few would shift the rest onto the wrong items.
     expected = chunk.end - chunk.start

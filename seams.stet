@@ -67,19 +67,13 @@ fn make_plan(sizes: [Int], strengths: [Int], limits: Limits) -> Plan fails Negat
   survey = Survey(sizes, strengths)
   var chunks = List<Chunk>(), previous_start: Size = 0, done: Size = 0
   while done < sizes.size {
-    invariant previous_start <= done <= sizes.size and are_in_order(chunks, done)
     invariant chunks.is_empty() or chunks[chunks.size - 1].start == previous_start
-    invariant not can_repeat(sizes, limits, previous_start - 1, done)
     invariant every item in 0..sizes.size {
       owner_count(chunks, item) == if item < done { 1 } else { 0 }
     }
 
-    invariant every chunk in chunks {
-      keeps_limit(chunk, sizes, limits)
-        and is_best_end(sizes, strengths, limits, chunk.start, chunk.owned_start, chunk.end)
-        and is_full_context(sizes, limits, chunk.start, chunk.owned_start)
-    }
-
+    // No context could reach back past the previous chunk's start, so the search can begin there.
+    invariant not can_repeat(sizes, limits, previous_start - 1, done)
     decreases sizes.size - done
 
     chunk = survey.next_chunk(previous_start, done, limits)

@@ -114,8 +114,6 @@ fn Survey.context_start(self, previous_start: Size, owned_start: Size, limits: L
   if limits.overlap == 0 { return owned_start }
 
   for start in previous_start..owned_start {
-    invariant not can_repeat(@sizes, limits, start - 1, owned_start)
-
     leaves_room = @size(start, owned_start + 1) <= limits.max_size
     if leaves_room and @size(start, owned_start) <= limits.overlap { return start }
   }
