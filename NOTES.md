@@ -16,3 +16,10 @@
 4. A chunk repeats only the end of the chunk before it, and no more than the overlap that I asked for.
 5. Reassembling gives me one result for each item, in order, from the chunk that owns it. Results
    that don't line up with the chunks are refused.
+
+## Other rules
+- An item may have a size of 0. With an overlap of 0, not even such an item is repeated.
+- An oversized item shares its chunk with nothing, so its neighbors may form a chunk of size 0.
+- A strength may be any Int, and only their order matters. No boundary is forbidden or forced.
+- The sizes may add up to more than an Int holds.
+- An empty list has no chunks, and no chunk is empty.

@@ -1,4 +1,84 @@
 # seams
 
 A Stet package that cuts a long list into size-limited, optionally overlapping chunks, at the
-strongest boundaries that it can.
+strongest boundaries that it can. You supply the items, their sizes and a rating for each boundary.
+It tells you which items each chunk owns and which it merely repeats for context, and afterward it
+joins your per-item results without the repeats.
+
+Add it to your project with `stet add PATH/TO/THIS/FOLDER local/seams`.
+
+```stet
+import local/seams { Limits }
+
+// A higher number is a better place to cut.
+fn rate(before: Str, _after: Str) -> Int {
+  if before.ends_with(".") { 2 } else if before.ends_with(",") { 1 } else { 0 }
+}
+
+fn main() {
+  words = "It rained all day. We read, we slept and then, at last, the sun came out.".words().list()
+
+  // Each word has a size of 1, so a chunk has up to 7 words, and repeats up to 1.
+  plan = seams.split(words, Limits(7, overlap: 1), _ => 1, rate)
+  for chunk in plan.chunks {
+    Console.print("[{chunk.repeated(words).join(" ")}] {chunk.owned(words).join(" ")}")
+  }
+
+  // Work on each chunk, with its context, and get back one result for each word.
+  results = plan.chunks.map(chunk => chunk.items(words).map(word => word.upper_ascii()))
+  Console.print(plan.reassemble(results).join(" "))
+}
+```
+```text
+[] It rained all day.
+[day.] We read, we slept and then,
+[then,] at last, the sun came out.
+IT RAINED ALL DAY. WE READ, WE SLEPT AND THEN, AT LAST, THE SUN CAME OUT.
+```
+demo/main.stet is a longer example, with paragraphs, sizes in bytes, and work that needs its context.
+
+## Calls
+| Call | What it does |
+|-|-|
+| `Limits(max_size, overlap: 0, min_size: …)` | Sets the allowed size range, which counts the overlap. `min_size` defaults to halfway from `overlap` to `max_size`. Fails unless `0 <= overlap < max_size` and `0 <= min_size <= max_size`. |
+| `split(items, limits, size_of, rate)` | Returns a Plan. `rate` gets the items on either side of a boundary. Fails if a size is negative. |
+| `split_measured(sizes, strengths, limits)` | The same, from two lists of Ints. `strengths[i]` rates the boundary after item `i`, so there's one fewer of them, or it fails. Use it if measuring can fail, or a rating needs more than two items. |
+| `plan.chunks` | The chunks, in order. Each has the positions `start`, `owned_start` and `end` (exclusive), a `size` and `is_oversized`. |
+| `chunk.items(list)`, `.repeated(list)`, `.owned(list)` | The chunk's items in the list that was cut: all of them, the context, or the rest. Panics if the list is too short to hold the chunk. |
+| `plan.reassemble(results)` | Takes a list for each chunk, with a result for each of its items, repeats included. Returns one result for each item. Fails if any count is wrong. |
+
+A chunk's size is the sum of its items' sizes, in any unit, so count a separator in its item's size.
+Splitting takes linear time and memory, whatever the limits are: about 0.1 s for five million items.
+
+## How it cuts
+1. A chunk begins by repeating as many of the previous chunk's last items as fit in `overlap`, and
+   still leave room for one new item. This context may begin at a weak boundary.
+2. If the rest of the list fits, the chunk takes it all. So the last chunk may be under `min_size`.
+3. Otherwise it ends at the strongest boundary that gives it a new item and a size from `min_size`
+   to `max_size`. If several tie, the last one wins.
+4. If no boundary is in that range, the chunk takes all that fits, and is under `min_size`.
+5. An item that's larger than `max_size` gets a chunk to itself, with no context, and with
+   `is_oversized` set. **Check that flag** if whatever reads your chunks has a hard limit.
+
+## What's proved
+For every input to `split_measured`, in the terms of rules.stet:
+- Every item is owned by exactly one chunk, and the chunks are in order.
+- No chunk exceeds `max_size`, counting its overlap, unless it's a single oversized item. Such a
+  chunk is flagged, and no other is.
+- A cut is in its allowed range if any boundary is, and never passes over a stronger one there. The
+  other rules under "How it cuts" hold too.
+- It always finishes, never panics, and fails only for a negative size or a wrong number of strengths.
+
+`Limits` accepts just the values given above. `reassemble` returns each item's result from the chunk
+that owns it, and fails exactly when a count is wrong. That's proved for the types of result that
+this folder's programs use, such as Int.
+
+`split` measures the items and then runs the same code as `split_measured`. That it passes on the
+right measurements is proved for the functions that this folder's programs give it.
+
+## What's only tested
+- The time that it takes, on lists of five million items (test/large.stet).
+- `chunk.repeated`, `chunk.owned` and the wording of the failures.
+- `chunk.items`, apart from a proof that reassembling each chunk's items gives a list of Ints back.
+
+The tests also compare the cuts with those of a slow, plain version (tests/model.tests).
