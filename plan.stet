@@ -20,6 +20,8 @@ pub type Chunk {
 pub fn Chunk.items<T>(self, list: [T]) -> [T] {
   from list
   require @end <= list.size
+  claim is_run(result, list, @start, @end)
+  claim never panics
 
   list[@start..@end]
 }
@@ -28,6 +30,8 @@ pub fn Chunk.items<T>(self, list: [T]) -> [T] {
 pub fn Chunk.repeated<T>(self, list: [T]) -> [T] {
   from list
   require @end <= list.size
+  claim is_run(result, list, @start, @owned_start)
+  claim never panics
 
   list[@start..@owned_start]
 }
@@ -36,6 +40,8 @@ pub fn Chunk.repeated<T>(self, list: [T]) -> [T] {
 pub fn Chunk.owned<T>(self, list: [T]) -> [T] {
   from list
   require @end <= list.size
+  claim is_run(result, list, @owned_start, @end)
+  claim never panics
 
   list[@owned_start..@end]
 }

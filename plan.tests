@@ -1,5 +1,38 @@
+import sim
+import tasks
+
 // Its chunks have items 0 to 2, and 2 to 4.
 fn overlapping_plan() -> Plan { split_measured([1; 5], [0; 4], Limits(3, overlap: 1)) }
+
+type View = items | repeated | owned
+
+fn View.read(self, chunk: Chunk, list: [Text]) -> Text {
+  match self {
+    :items => chunk.items(list).join("")
+    :repeated => chunk.repeated(list).join("")
+    :owned => chunk.owned(list).join("")
+  }
+}
+
+const letters: List<Text> = ["a", "b", "c", "d", "e"]
+
+test "a chunk can be read from any list that reaches its end" {
+  chunks = overlapping_plan().chunks
+  list = letters[..each(3..=5)]
+  expect View.all.map(view => view.read(chunks[0], list)) == ["abc", "", "abc"]
+  expect View.all.map(view => view.read(chunks[1], letters)) == ["cde", "c", "de"]
+}
+
+test "a list that's too short for the chunk panics, even if it holds the repeated items" {
+  view = each(View.all)
+  size = each(0..5)
+  chunk = overlapping_plan().chunks[1]
+  sim.allow_panics(1)
+  expect tasks.isolated(() => view.read(chunk, letters[..size])) fails tasks.StopReport {
+    reason: :panic,
+    ..,
+  }
+}
 
 test "a repeated item's result comes from the chunk that owns it" {
   results: List<List<Text>> = [["a", "b", "c"], ["repeat", "d", "e"]]

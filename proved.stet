@@ -1,5 +1,5 @@
 // Laws about several calls. This file is only here for its proofs, and users can't import it.
-import ./seams { Plan }
+import ./seams { Chunk, Plan }
 
 // Passing each chunk's items through unchanged, and reassembling them, gives the list back.
 pub fn round_trip(plan: Plan, items: [Int]) -> List<Int> {
@@ -7,4 +7,43 @@ pub fn round_trip(plan: Plan, items: [Int]) -> List<Int> {
   claim succeeds and result == items
 
   plan.reassemble(plan.chunks.map(chunk => copy chunk.items(items)))
+}
+
+// A user who takes just what each chunk owns sees every item once, in order.
+pub fn all_owned(plan: Plan, items: [Int]) -> List<Int> {
+  require items.size == plan.item_count
+  claim result == items
+  claim never panics
+
+  var seen = List<Int>()
+  for at, chunk in plan.chunks {
+    invariant seen == items[..if at == 0 { 0 } else { plan.chunks[at - 1].end }]
+
+    seen.extend(chunk.owned(items))
+  }
+
+  seen
+}
+
+// A chunk's items are those that it repeats, and then at least one that it owns. Any list that
+// reaches the chunk's end will do.
+pub fn is_repeated_then_owned(chunk: Chunk, items: [Int]) -> Bool {
+  require chunk.end <= items.size
+  claim result
+  claim never panics
+
+  chunk.items(items) == chunk.repeated(items) + chunk.owned(items)
+    and not chunk.owned(items).is_empty()
+}
+
+// The first chunk repeats nothing, and any other repeats only the end of the one before it.
+pub proof fn context_ends_previous_chunk(plan: Plan, items: [Int], at: Size) {
+  require items.size == plan.item_count and at < plan.chunks.size
+
+  spec context = plan.chunks[at].repeated(items)
+  claim if at == 0 {
+    context.is_empty()
+  } else {
+    context == plan.chunks[at - 1].items(items).last_items(context.size)
+  }
 }

@@ -95,6 +95,13 @@ pub spec fn owner_count(chunks: [Chunk], item: Int) -> Int {
   chunks.count(chunk => chunk.owned_start <= item < chunk.end)
 }
 
+// `run` holds the list's items from `start` up to `end`, and nothing else.
+pub spec fn is_run<T: Exact>(run: [T], list: [T], start: Int, end: Int) -> Bool {
+  0 <= start <= end <= list.size
+    and run.size == end - start
+    and every at, item in run { identical(item, list[start + at]) }
+}
+
 // Each item that one of the chunks owns has the result which that chunk gave for it.
 pub spec fn has_owners_results<R: Exact>(joined: [R], chunks: [Chunk], results: [List<R>]) -> Bool {
   chunks.size <= results.size and every at, chunk in chunks {
