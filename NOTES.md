@@ -23,3 +23,5 @@
 - A strength may be any Int, and only their order matters. No boundary is forbidden or forced.
 - The sizes may add up to more than an Int holds.
 - An empty list has no chunks, and no chunk is empty.
+- If several things are wrong, a failure names the first limit, item or chunk. A wrong number of
+  strengths or of chunks is reported before anything that's wrong with one item or chunk.

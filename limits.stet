@@ -32,6 +32,18 @@ pub fn Limits.new(max_size: Int, overlap: Int = 0, min_size: Int? = none) -> Lim
     result.min_size == (min_size else (overlap + max_size + 1) / 2)
   }
 
+  // A failure names the first limit that's wrong, with the value that the caller gave for it.
+  claim if fails :max_size(given) { given == max_size and max_size < 1 }
+  claim if fails :overlap(given) {
+    given == overlap and max_size >= 1 and not (0 <= overlap < max_size)
+  }
+
+  claim if fails :min_size(given) {
+    min_size == given and 0 <= overlap < max_size and not (0 <= given <= max_size)
+  }
+
+  claim never panics
+
   if max_size < 1 { fail :max_size(max_size) }
 
   // An overlap as large as a chunk would leave no room for new items.

@@ -18,6 +18,11 @@ expect Limits(10, overlap: 10) fails :overlap(10)
 expect Limits(10, min_size: -1) fails :min_size(-1)
 expect Limits(10, min_size: 11) fails :min_size(11)
 
+test "of several wrong limits, the first is named" {
+  expect Limits(-1, overlap: -2, min_size: -3) fails :max_size(-1)
+  expect Limits(10, overlap: -2, min_size: -3) fails :overlap(-2)
+}
+
 expect "{LimitsError.max_size(0)}" == "max_size is 0, but has to be at least 1"
 
 expect "{LimitsError.overlap(10)}"

@@ -78,6 +78,12 @@ pub fn Plan.reassemble<R: Owned>(self, take results: List<List<R>>) -> List<R>
     result.size == @item_count and has_owners_results(result, @chunks, old results)
   }
 
+  claim (fails WrongChunkCount) == (old results.size != @chunks.size)
+  claim if fails WrongChunkCount { expected, given } {
+    expected == @chunks.size and given == old results.size
+  }
+
+  claim if fails WrongResultCount(failure) { is_first_miscount(failure, @chunks, old results) }
   claim never panics
 
   if results.size != @chunks.size {

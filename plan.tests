@@ -73,6 +73,10 @@ test "a missing or extra result is refused, even if the total is right" {
     == "expected a result for each item of chunk 1, 3 in all, but got 2"
 }
 
+test "a wrong number of chunks is reported before a wrong number of results" {
+  expect overlapping_plan().reassemble<Int>([[1]]) fails WrongChunkCount { expected: 2, given: 1 }
+}
+
 data Item { name: Text, size: u8, strength: i8 }
 
 test "reassembling the chunks' own items gives the list back" (items: List<Item>, limits: Limits) {

@@ -112,3 +112,27 @@ pub spec fn has_owners_results<R: Exact>(joined: [R], chunks: [Chunk], results: 
       }
   }
 }
+
+// `item` is the first one whose size is negative, and `size` is that size.
+pub spec fn is_first_negative(sizes: [Int], item: Int, size: Int) -> Bool {
+  0 <= item < sizes.size
+    and size == sizes[item]
+    and size < 0
+    and every earlier in 0..item { sizes[earlier] >= 0 }
+}
+
+// The failure names the first chunk that has the wrong number of results, and gives both numbers.
+pub spec fn is_first_miscount<R: Exact>(
+  failure: WrongResultCount,
+  chunks: [Chunk],
+  results: [List<R>],
+) -> Bool {
+  at = failure.chunk
+  at < chunks.size == results.size
+    and failure.expected == chunks[at].end - chunks[at].start
+    and failure.given == results[at].size
+    and failure.given != failure.expected
+    and every earlier in 0..at {
+      results[earlier].size == chunks[earlier].end - chunks[earlier].start
+    }
+}

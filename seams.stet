@@ -24,6 +24,10 @@ WrongStrengthCount is Shown {
 pub fn split<T>(items: [T], limits: Limits, size_of: fn(T) -> Int, rate: fn(T, T) -> Int) -> Plan
     fails NegativeSize {
   claim fails == items.any(item => size_of(item) < 0)
+  claim if fails NegativeSize { item, size } {
+    is_first_negative(items.map(each => size_of(each)), item, size)
+  }
+
   claim if succeeds {
     follows_rules(
       result,
@@ -43,6 +47,12 @@ pub fn split<T>(items: [T], limits: Limits, size_of: fn(T) -> Int, rate: fn(T, T
 pub fn split_measured(sizes: [Int], strengths: [Int], limits: Limits) -> Plan
     fails NegativeSize | WrongStrengthCount {
   claim fails == (strengths.size != max(sizes.size - 1, 0) or sizes.any(size => size < 0))
+  claim (fails WrongStrengthCount) == (strengths.size != max(sizes.size - 1, 0))
+  claim if fails WrongStrengthCount { expected, given } {
+    expected == max(sizes.size - 1, 0) and given == strengths.size
+  }
+
+  claim if fails NegativeSize { item, size } { is_first_negative(sizes, item, size) }
   claim if succeeds { follows_rules(result, sizes, strengths, limits) }
   claim never panics
   claim terminates
@@ -58,6 +68,7 @@ pub fn split_measured(sizes: [Int], strengths: [Int], limits: Limits) -> Plan
 fn make_plan(sizes: [Int], strengths: [Int], limits: Limits) -> Plan fails NegativeSize {
   proved require strengths.size == max(sizes.size - 1, 0)
   claim fails == sizes.any(size => size < 0)
+  claim if fails NegativeSize { item, size } { is_first_negative(sizes, item, size) }
   claim if succeeds { follows_rules(result, sizes, strengths, limits) }
 
   if sizes.find_where(size => size < 0) is some(item) {

@@ -86,6 +86,10 @@ test "there has to be one strength for each boundary" {
     == "expected a strength for each boundary, 1 in all, but got 2"
 }
 
+test "a wrong number of strengths is reported before a negative size" {
+  expect split_measured([-1, 1], [], Limits(5)) fails WrongStrengthCount { expected: 1, given: 0 }
+}
+
 fn rate_words(before: Str, _after: Str) -> Int {
   if before.ends_with(".") { 2 } else if before.ends_with(",") { 1 } else { 0 }
 }
