@@ -1,41 +1,137 @@
 // Cuts and reassembles long lists, in the shapes that would take hours if each cut searched its
 // whole range or its whole overlap again.
-import seams { Limits }
+import seams { Limits, Plan }
+import tasks
 
 const item_count = 5_000_000
 
+// This is about a hundred times what a shape takes, so that one which has become quadratic fails,
+// and doesn't hang.
+const cpu_limit = tasks.Limits { cpu: :total(30s) }
+
 data WrongAnswer { shape: Text }
 
+// Both functions are given an item's position.
 fn check_cuts(
   shape: Str,
   limits: Limits,
-  expected_chunks: Int,
+  size_at: fn(Int) -> Int,
   strength_after: fn(Int) -> Int,
-) -> seams.Plan {
-  items = List.filled_by(item_count, at => Int(at))
-  started = Clock.monotonic()
-  plan = seams.split(items, limits, _ => 1, (before, _) => strength_after(before))
-  Console.print("{shape}: {plan.chunks.size} chunks in {Clock.monotonic() - started}")
+  expected_chunks: Int,
+) -> Plan {
+  items = List.filled_by(item_count, at => (size_at(at), strength_after(at)))
+  plan = tasks.isolated(limits: cpu_limit, () => {
+    started = Clock.monotonic()
+    timed = seams.split(items, limits, item => item.0, (before, _) => before.1)
+    Console.print("{shape}: {timed.chunks.size} chunks in {Clock.monotonic() - started}")
+    timed
+  })
+
   if plan.chunks.size != expected_chunks { fail WrongAnswer { shape } }
   plan
 }
 
-fn main() {
-  // Sentences of 20 items. The first chunk owns 1,000 items, and each full one after it owns 900.
-  plan = check_cuts("sentences", Limits(1000, overlap: 100), 5556, at => if at % 20 == 19 {
-    1
-  } else {
-    0
+fn check_reassembly(plan: Plan) {
+  items = List.filled_by(item_count, at => Int(at))
+  joined = tasks.isolated(limits: cpu_limit, () => {
+    plan.reassemble(plan.chunks.map(chunk => copy chunk.items(items)))
   })
 
-  items = List.filled_by(item_count, at => Int(at))
-  if plan.reassemble(plan.chunks.map(chunk => copy chunk.items(items))) != items {
-    fail WrongAnswer { shape: "reassembled" }
-  }
+  if joined != items { fail WrongAnswer { shape: "reassembled" } }
+}
 
-  // The nearest boundary is always the best, so each chunk owns one item until the rest fits.
+// Under this rating the nearest boundary is always the best, so with a min_size of 0, each chunk
+// owns one item until the rest fits.
+fn falling(at: Int) -> Int { -at }
+fn rising(at: Int) -> Int { at }
+fn level(_at: Int) -> Int { 0 }
+
+fn sentences(at: Int) -> Int {
+  if at % 20 == 19 { 1 } else { 0 }
+}
+
+fn check_equal_sizes() {
+  // The first chunk owns 1,000 items, and each full one after it owns 900.
+  check_reassembly(check_cuts("sentences", Limits(1000, overlap: 100), _ => 1, sentences, 5556))
+
   wide = Limits(1_000_000, min_size: 0)
-  _ = check_cuts("falling", wide, 4_000_001, at => -at)
-  _ = check_cuts("rising", wide, 5, at => at)
-  _ = check_cuts("all context", Limits(1_000_000, overlap: 999_999), 4_000_001, _ => 0)
+  _ = check_cuts("falling", wide, _ => 1, falling, 4_000_001)
+  _ = check_cuts("rising", wide, _ => 1, rising, 5)
+  _ = check_cuts("all context", Limits(1_000_000, overlap: 999_999), _ => 1, level, 4_000_001)
+}
+
+// The last item is oversized, so the rest of the list never fits in a chunk.
+fn empty_until_last(at: Int) -> Int {
+  if at == item_count - 1 { 11 } else { 0 }
+}
+
+fn full_every_millionth(at: Int) -> Int {
+  if at % 1_000_000 == 0 { 10 } else { 0 }
+}
+
+// With items of no size, even a small limit has millions of items in its range or its overlap.
+fn check_empty_items() {
+  _ = check_cuts("all empty", Limits(10, overlap: 5), _ => 0, falling, 1)
+  _ = check_cuts("empty, never in range", Limits(10), empty_until_last, falling, 2)
+
+  any_size = Limits(10, min_size: 0)
+  _ = check_cuts("empty, falling", any_size, empty_until_last, falling, item_count)
+  _ = check_cuts("empty, rising", any_size, empty_until_last, rising, 2)
+
+  // Each chunk repeats all of its run so far.
+  overlapping = Limits(10, overlap: 5, min_size: 0)
+  _ = check_cuts("empty, all context", overlapping, empty_until_last, falling, item_count)
+
+  // The rest fits once the fourth of the five full items has been passed.
+  _ = check_cuts("empty runs, falling", overlapping, full_every_millionth, falling, 3_000_002)
+  check_reassembly(check_cuts("empty runs, level", overlapping, full_every_millionth, level, 5))
+}
+
+// Any million of these items in a row have a size of two million.
+fn mixed(at: Int) -> Int { at % 5 }
+
+fn check_mixed_sizes() {
+  wide = Limits(2_000_000, min_size: 0)
+  _ = check_cuts("mixed, falling", wide, mixed, falling, 4_000_001)
+  _ = check_cuts("mixed, rising", wide, mixed, rising, 5)
+
+  // After the first million items, there's a chunk for each one that has a size.
+  all_context = Limits(2_000_000, overlap: 1_999_999)
+  _ = check_cuts("mixed, all context", all_context, mixed, level, 3_200_001)
+
+  // The same cuts, with sizes whose total is more than an Int holds.
+  unit = Int.max_value() / 2_000_000
+  huge = Limits(2_000_000 * unit, overlap: 2_000_000 * unit - 1)
+  _ = check_cuts("mixed, huge", huge, at => mixed(at) * unit, level, 3_200_001)
+}
+
+fn check_oversized_items() {
+  limits = Limits(2_000_000, overlap: 1_999_999, min_size: 0)
+  for period in [1, 2, 1_000_000] {
+    sizes = List.filled_by(item_count, at => if at % period == period - 1 {
+      Int.max_value()
+    } else {
+      mixed(at)
+    })
+
+    shape = "1 in {period} oversized"
+    _ = check_cuts("{shape}, falling", limits, at => sizes[at], falling, item_count)
+
+    // Any items between two oversized ones fit in one chunk.
+    oversized_count = item_count / period
+    expected_chunks = if period == 1 { oversized_count } else { 2 * oversized_count }
+    plan = check_cuts("{shape}, level", limits, at => sizes[at], level, expected_chunks)
+    if plan.chunks.count(chunk => chunk.is_oversized) != oversized_count {
+      fail WrongAnswer { shape }
+    }
+
+    check_reassembly(plan)
+  }
+}
+
+fn main() {
+  check_equal_sizes()
+  check_empty_items()
+  check_mixed_sizes()
+  check_oversized_items()
 }
