@@ -3,6 +3,8 @@
 
 pub module
 
+import cost
+
 part limits, plan, rules, survey
 
 pub data NegativeSize { item: Size, size: Int }
@@ -56,6 +58,7 @@ pub fn split_measured(sizes: [Int], strengths: [Int], limits: Limits) -> Plan
   claim if succeeds { follows_rules(result, sizes, strengths, limits) }
   claim never panics
   claim terminates
+  claim cost.steps() <= 12 * (sizes.size + 1)
 
   boundary_count = max(sizes.size - 1, 0)
   if strengths.size != boundary_count {
@@ -70,6 +73,7 @@ fn make_plan(sizes: [Int], strengths: [Int], limits: Limits) -> Plan fails Negat
   claim fails == sizes.any(size => size < 0)
   claim if fails NegativeSize { item, size } { is_first_negative(sizes, item, size) }
   claim if succeeds { follows_rules(result, sizes, strengths, limits) }
+  claim cost.steps() <= 12 * (sizes.size + 1)
 
   if sizes.find_where(size => size < 0) is some(item) {
     fail NegativeSize { item, size: sizes[item] }
@@ -85,6 +89,7 @@ fn make_plan(sizes: [Int], strengths: [Int], limits: Limits) -> Plan fails Negat
 
     // No context could reach back past the previous chunk's start, so the search can begin there.
     invariant not can_repeat(sizes, limits, previous_start - 1, done)
+    invariant cost.steps() <= 6 * sizes.size + 2 + previous_start + 5 * done
     decreases sizes.size - done
 
     chunk = survey.next_chunk(previous_start, done, limits)
