@@ -1,5 +1,6 @@
 // Laws about several calls. This file is only here for its proofs, and users can't import it.
-import ./seams { Chunk, Plan }
+import cost
+import ./seams { Chunk, Limits, Plan }
 
 // Passing each chunk's items through unchanged, and reassembling them, gives the list back.
 pub fn round_trip(plan: Plan, items: [Int]) -> List<Int> {
@@ -46,4 +47,33 @@ pub proof fn context_ends_previous_chunk(plan: Plan, items: [Int], at: Size) {
   } else {
     context == plan.chunks[at - 1].items(items).last_items(context.size)
   }
+}
+
+// Whatever reads a chunk is never handed more than the limit without a warning, nor more context
+// than was asked for. This measures the items that a user gets, and uses nothing from rules.stet.
+pub proof fn reader_is_never_overloaded(sizes: [Int], strengths: [Int], limits: Limits) {
+  claim if seams.split_measured(sizes, strengths, limits) returns plan {
+    every chunk in plan.chunks {
+      chunk.end <= sizes.size
+        and chunk.repeated(sizes).sum() <= limits.overlap
+        and chunk.is_oversized == (chunk.items(sizes).sum() > limits.max_size)
+        and (not chunk.is_oversized or chunk.items(sizes).size == 1)
+    }
+  }
+}
+
+pub data Segment { size: Int, starts_at: u32, ends_at: u32 }
+
+// `split` is only proved for the functions that it's given here. These allow any size, and read
+// both sides of a boundary, so a proof can tell if it measures or rates the wrong items.
+pub fn split_at_pauses(segments: [Segment], limits: Limits) -> Plan {
+  claim never panics
+  claim cost.steps() <= 16 * (segments.size + 1)
+
+  seams.split(
+    segments,
+    limits,
+    segment => segment.size,
+    (before, after) => Int(after.starts_at) - before.ends_at,
+  )
 }
