@@ -85,6 +85,7 @@ pub fn Plan.reassemble<R: Owned>(self, take results: List<List<R>>) -> List<R>
 
   claim if fails WrongResultCount(failure) { is_first_miscount(failure, @chunks, old results) }
   claim never panics
+  claim terminates
 
   if results.size != @chunks.size {
     fail WrongChunkCount { expected: @chunks.size, given: results.size }

@@ -6,6 +6,7 @@ import ./seams { Chunk, Limits, Plan }
 pub fn round_trip(plan: Plan, items: [Int]) -> List<Int> {
   require items.size == plan.item_count
   claim succeeds and result == items
+  claim never panics
 
   plan.reassemble(plan.chunks.map(chunk => copy chunk.items(items)))
 }
@@ -69,6 +70,7 @@ pub data Segment { size: Int, starts_at: u32, ends_at: u32 }
 pub fn split_at_pauses(segments: [Segment], limits: Limits) -> Plan {
   claim never panics
   claim cost.steps() <= 16 * (segments.size + 1)
+  claim cost.memory() <= 200 * segments.size + 16384
 
   seams.split(
     segments,

@@ -60,6 +60,9 @@ pub fn split_measured(sizes: [Int], strengths: [Int], limits: Limits) -> Plan
   claim terminates
   claim cost.steps() <= 12 * (sizes.size + 1)
 
+  // The worst case is a chunk for each item, just as the list of chunks doubles its room.
+  claim cost.memory() <= 150 * sizes.size + 8192
+
   boundary_count = max(sizes.size - 1, 0)
   if strengths.size != boundary_count {
     fail WrongStrengthCount { expected: boundary_count, given: strengths.size }
@@ -89,6 +92,8 @@ fn make_plan(sizes: [Int], strengths: [Int], limits: Limits) -> Plan fails Negat
 
     // No context could reach back past the previous chunk's start, so the search can begin there.
     invariant not can_repeat(sizes, limits, previous_start - 1, done)
+
+    // A chunk's start and its end only move forward, and each search pays for how far it moved one.
     invariant cost.steps() <= 6 * sizes.size + 2 + previous_start + 5 * done
     decreases sizes.size - done
 
