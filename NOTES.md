@@ -7,6 +7,9 @@
   its next item doesn't fit. Here the chunk ends before that item, as near to the range as it can.
 - **Should the repeated context begin at a strong boundary too?** The spec only asks that of cuts.
   Here the context is as long as the limits allow, so it may begin in mid-sentence.
+- **Should there be a limit on how many items a chunk repeats?** The spec only limits sizes, and so
+  does this package. So with any overlap above 0, chunk after chunk may repeat a whole run of items
+  of no size. Splitting stays linear, but reading all of those chunks' items can be quadratic.
 
 ## Rules that must always hold
 1. Every item is owned by exactly one chunk, and the chunks keep the items' order.

@@ -64,6 +64,11 @@ test "with no overlap, not even an item of no size is repeated" {
   expect spans([2, 0, 2], [0, 0], Limits(2, overlap: 1)) == [(0, 0, 2), (1, 2, 3)]
 }
 
+test "the overlap limits the context's size, and not how many items of no size it has" {
+  expect spans([0, 0, 0, 0, 3], [4, 3, 2, 1], Limits(2, overlap: 1, min_size: 0))
+    == [(0, 0, 1), (0, 1, 2), (0, 2, 3), (0, 3, 4), (4, 4, 5)]
+}
+
 test "sizes may add up to more than an Int holds" {
   most = Int.max_value()
   expect ends([most, most, 1, most - 1], [most, Int.min_value(), 0], Limits(most)) == [1, 2, 4]
