@@ -48,7 +48,9 @@ demo/main.stet is a longer example, with paragraphs, sizes in bytes, and work th
 | `plan.reassemble(results)` | Takes a list for each chunk, with a result for each of its items, repeats included. Returns one result for each item. Fails if any count is wrong. |
 
 A chunk's size is the sum of its items' sizes, in any unit, so count a separator in its item's size.
-Splitting takes linear time and memory, whatever the limits are: about 0.1 s for five million items.
+Splitting takes linear time and memory, whatever the sizes and limits are: 0.1 to 0.2 s for five
+million items. Your own work also grows with the repeats, and `overlap` limits only their total
+size, so a chunk may repeat any number of items of size 0.
 
 ## How it cuts
 1. A chunk begins by repeating as many of the previous chunk's last items as fit in `overlap`, and
@@ -67,18 +69,35 @@ For every input to `split_measured`, in the terms of rules.stet:
   chunk is flagged, and no other is.
 - A cut is in its allowed range if any boundary is, and never passes over a stronger one there. The
   other rules under "How it cuts" hold too.
-- It always finishes, never panics, and fails only for a negative size or a wrong number of strengths.
+- It never panics. It fails exactly when the number of strengths is wrong, and gives both numbers,
+  or else when a size is negative, and names the first such item and its size.
+- For n items, it takes at most 12 × (n + 1) steps, and 150 × n bytes plus 8 KiB. A step is roughly
+  one pass of a loop. Both are counted in Stet's model of cost, and not on a real machine.
 
-`Limits` accepts just the values given above. `reassemble` returns each item's result from the chunk
-that owns it, and fails exactly when a count is wrong. That's proved for the types of result that
-this folder's programs use, such as Int.
+`Limits` accepts just the values given above. Its failure names the first limit that's wrong, in the
+order `max_size`, `overlap`, `min_size`, with the value that you gave.
 
-`split` measures the items and then runs the same code as `split_measured`. That it passes on the
-right measurements is proved for the functions that this folder's programs give it.
+The other calls are generic, and **their proofs stop at the types and functions that this folder
+uses,** such as the lists of Ints in proved.stet:
+- `split` cuts by the same rules, from each item's size and the rating of each pair of neighbors. It
+  fails exactly when a size is negative, and names the first. That it never panics, and takes linear
+  steps and memory, is proved for the one pair of functions in proved.stet.
+- `chunk.items`, `chunk.repeated` and `chunk.owned` return just the items at the chunk's positions,
+  and don't panic if the list reaches the chunk's end. The owned items of all the chunks make up the
+  list, and the repeated ones are the end of the chunk before.
+- `reassemble` returns each item's result from the chunk that owns it, always finishes and never
+  panics. It fails exactly when the number of lists is wrong, or else a chunk's number of results.
+  It gives both numbers, and in the second case names the first such chunk.
+
+## What's checked at run time
+`chunk.items`, `chunk.repeated` and `chunk.owned` check on every call that the list reaches the
+chunk's end, and panic if it doesn't. Nothing checks that it's the list that was cut.
 
 ## What's only tested
-- The time that it takes, on lists of five million items (test/large.stet).
-- `chunk.repeated`, `chunk.owned` and the wording of the failures.
-- `chunk.items`, apart from a proof that reassembling each chunk's items gives a list of Ints back.
+- That panic, for each of the three calls.
+- That `split` measures each item once, and rates each boundary once.
+- The wording of the failures.
+- Real running time, and the cost of `reassemble`. test/large.stet cuts lists of five million items
+  of equal, zero, mixed and oversized sizes, reassembles some, and fails if one takes 30 s of CPU.
 
 The tests also compare the cuts with those of a slow, plain version (tests/model.tests).
