@@ -69,10 +69,8 @@ For every input to `split_measured`, in the terms of rules.stet:
   chunk is flagged, and no other is.
 - A cut is in its allowed range if any boundary is, and never passes over a stronger one there. The
   other rules under "How it cuts" hold too.
-- It never panics. It fails exactly when the number of strengths is wrong, and gives both numbers,
-  or else when a size is negative, and names the first such item and its size.
-- For n items, it takes at most 12 × (n + 1) steps, and 150 × n bytes plus 8 KiB. A step is roughly
-  one pass of a loop. Both are counted in Stet's model of cost, and not on a real machine.
+- It always finishes and never panics. It fails exactly when the number of strengths is wrong, and
+  gives both numbers, or else when a size is negative, and names the first such item and its size.
 
 `Limits` accepts just the values given above. Its failure names the first limit that's wrong, in the
 order `max_size`, `overlap`, `min_size`, with the value that you gave.
@@ -80,8 +78,8 @@ order `max_size`, `overlap`, `min_size`, with the value that you gave.
 The other calls are generic, and **their proofs stop at the types and functions that this folder
 uses,** such as the lists of Ints in proved.stet:
 - `split` cuts by the same rules, from each item's size and the rating of each pair of neighbors. It
-  fails exactly when a size is negative, and names the first. That it never panics, and takes linear
-  steps and memory, is proved for the one pair of functions in proved.stet.
+  fails exactly when a size is negative, and names the first. That it never panics is proved for the
+  one pair of functions in proved.stet.
 - `chunk.items`, `chunk.repeated` and `chunk.owned` return just the items at the chunk's positions,
   and don't panic if the list reaches the chunk's end. The owned items of all the chunks make up the
   list, and the repeated ones are the end of the chunk before.
@@ -97,7 +95,9 @@ chunk's end, and panic if it doesn't. Nothing checks that it's the list that was
 - That panic, for each of the three calls.
 - That `split` measures each item once, and rates each boundary once.
 - The wording of the failures.
-- Real running time, and the cost of `reassemble`. test/large.stet cuts lists of five million items
-  of equal, zero, mixed and oversized sizes, reassembles some, and fails if one takes 30 s of CPU.
+- Linear time. test/large.stet cuts lists of five million items in 21 shapes, with equal, zero, mixed
+  and oversized sizes, and reassembles five of them. It fails if one takes 30 s of CPU time, which
+  catches quadratic work but not a small slowdown. Memory is only measured by hand: that script
+  peaks at about 0.6 GB.
 
 The tests also compare the cuts with those of a slow, plain version (tests/model.tests).

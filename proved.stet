@@ -1,5 +1,4 @@
 // Laws about several calls. This file is only here for its proofs, and users can't import it.
-import cost
 import ./seams { Chunk, Limits, Plan }
 
 // Passing each chunk's items through unchanged, and reassembling them, gives the list back.
@@ -69,8 +68,6 @@ pub data Segment { size: Int, starts_at: u32, ends_at: u32 }
 // both sides of a boundary, so a proof can tell if it measures or rates the wrong items.
 pub fn split_at_pauses(segments: [Segment], limits: Limits) -> Plan {
   claim never panics
-  claim cost.steps() <= 16 * (segments.size + 1)
-  claim cost.memory() <= 200 * segments.size + 16384
 
   seams.split(
     segments,

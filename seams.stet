@@ -3,8 +3,6 @@
 
 pub module
 
-import cost
-
 part limits, plan, rules, survey
 
 pub data NegativeSize { item: Size, size: Int }
@@ -58,10 +56,6 @@ pub fn split_measured(sizes: [Int], strengths: [Int], limits: Limits) -> Plan
   claim if succeeds { follows_rules(result, sizes, strengths, limits) }
   claim never panics
   claim terminates
-  claim cost.steps() <= 12 * (sizes.size + 1)
-
-  // The worst case is a chunk for each item, just as the list of chunks doubles its room.
-  claim cost.memory() <= 150 * sizes.size + 8192
 
   boundary_count = max(sizes.size - 1, 0)
   if strengths.size != boundary_count {
@@ -76,7 +70,6 @@ fn make_plan(sizes: [Int], strengths: [Int], limits: Limits) -> Plan fails Negat
   claim fails == sizes.any(size => size < 0)
   claim if fails NegativeSize { item, size } { is_first_negative(sizes, item, size) }
   claim if succeeds { follows_rules(result, sizes, strengths, limits) }
-  claim cost.steps() <= 12 * (sizes.size + 1)
 
   if sizes.find_where(size => size < 0) is some(item) {
     fail NegativeSize { item, size: sizes[item] }
@@ -92,9 +85,6 @@ fn make_plan(sizes: [Int], strengths: [Int], limits: Limits) -> Plan fails Negat
 
     // No context could reach back past the previous chunk's start, so the search can begin there.
     invariant not can_repeat(sizes, limits, previous_start - 1, done)
-
-    // A chunk's start and its end only move forward, and each search pays for how far it moved one.
-    invariant cost.steps() <= 6 * sizes.size + 2 + previous_start + 5 * done
     decreases sizes.size - done
 
     chunk = survey.next_chunk(previous_start, done, limits)

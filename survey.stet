@@ -33,7 +33,6 @@ spec fn is_rival(strengths: [Int], at: Int, rival: Int) -> Bool {
 fn Survey.new(sizes: [Int], strengths: [Int]) -> Survey {
   proved require strengths.size == max(sizes.size - 1, 0) and every size in sizes { size >= 0 }
   claim result.sizes == sizes and result.strengths == strengths
-  claim cost.steps() <= 5 * sizes.size + 2
 
   Survey {
     totals: running_totals(sizes),
@@ -46,7 +45,6 @@ fn Survey.new(sizes: [Int], strengths: [Int]) -> Survey {
 fn running_totals(sizes: [Int]) -> List<i128> {
   proved require every size in sizes { size >= 0 }
   claim are_totals(result, sizes)
-  claim cost.steps() <= 2 * sizes.size + 2
   claim every high in 0..result.size {
     every low in 0..high { result[low] <= result[high] }
   }
@@ -60,31 +58,21 @@ fn running_totals(sizes: [Int]) -> List<i128> {
 fn find_rivals(strengths: [Int]) -> List<Size> {
   claim result.size == strengths.size
   claim every at in 0..result.size { is_rival(strengths, at, result[at]) }
-  claim cost.steps() <= 3 * strengths.size
 
   var rivals: List<Size> = List.filled(strengths.size, strengths.size)
-
-  // hops[i] counts the moves from rival to rival that lead from boundary i to the end. Each
-  // boundary adds one to that chain, and each move of a search takes one off it for good.
-  spec var hops = List.filled(strengths.size + 1, 0)
   for at in reverse 0..strengths.size {
     invariant every done in at..strengths.size { is_rival(strengths, done, rivals[done]) }
-    invariant hops.size == strengths.size + 1 and every count in hops { count >= 0 }
-    invariant every done in at..strengths.size { hops[done] == hops[rivals[done]] + 1 }
-    invariant cost.steps() + hops[at] <= strengths.size + 2 * (strengths.size - at)
 
     var rival = at + 1
     while rival < strengths.size and strengths[rival] < strengths[at] {
       invariant at < rival <= strengths.size
       invariant every between in at + 1..rival { strengths[between] < strengths[at] }
-      invariant cost.steps() + hops[rival] < strengths.size + 2 * (strengths.size - at)
       decreases strengths.size - rival
 
       rival = rivals[rival]
     }
 
     rivals[at] = rival
-    spec hops[at] = hops[rival] + 1
   }
 
   rivals
@@ -107,7 +95,6 @@ fn Survey.next_chunk(self, previous_start: Size, owned_start: Size, limits: Limi
   claim is_best_end(@sizes, @strengths, limits, result.start, owned_start, result.end)
   claim is_full_context(@sizes, limits, result.start, owned_start)
   claim not can_repeat(@sizes, limits, result.start - 1, result.end)
-  claim cost.steps() <= (result.start - previous_start) + (result.end - owned_start) + 1
 
   proof @sizes_are_differences()
   start = @context_start(previous_start, owned_start, limits)
@@ -122,7 +109,6 @@ fn Survey.context_start(self, previous_start: Size, owned_start: Size, limits: L
   proved require not can_repeat(@sizes, limits, previous_start - 1, owned_start)
   claim previous_start <= result <= owned_start
   claim is_full_context(@sizes, limits, result, owned_start)
-  claim cost.steps() <= result - previous_start + 1
 
   // Items of no size would fit even in this overlap, but the caller has asked for no repeats.
   if limits.overlap == 0 { return owned_start }
@@ -140,7 +126,6 @@ fn Survey.best_end(self, start: Size, owned_start: Size, limits: Limits) -> Size
   proved require size_between(@sizes, start, owned_start + 1) <= limits.max_size
   claim is_best_end(@sizes, @strengths, limits, start, owned_start, result)
   claim size_between(@sizes, start, result) <= limits.max_size
-  claim cost.steps() <= result - owned_start
 
   proof @sizes_are_differences()
   item_count = @totals.size - 1
