@@ -39,6 +39,13 @@ test "a repeated item's result comes from the chunk that owns it" {
   expect overlapping_plan().reassemble(results) == ["a", "b", "c", "d", "e"]
 }
 
+test "a result may borrow from its item" {
+  plan = overlapping_plan()
+  words = "Rain, wind, hail and snow".words().list()
+  results = plan.chunks.map(chunk => chunk.items(words).map(word => word.trim_suffix(",")))
+  expect plan.reassemble(results).join(" ") == "Rain wind hail and snow"
+}
+
 test "an empty list reassembles to an empty list" {
   expect split_measured([], [], Limits(3)).reassemble(List<List<Int>>()) == []
 }
