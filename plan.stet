@@ -69,7 +69,7 @@ WrongResultCount is Shown {
 
 // Joins the chunks' results into a list that has one for each item, from the chunk that owns it.
 // results[k] has a result for each item of chunk k, including those that it repeats.
-pub fn Plan.reassemble<R: Owned>(self, take results: List<List<R>>) -> List<R>
+pub fn Plan.reassemble<R>(self, take results: List<List<R>>) -> List<R>
     fails WrongChunkCount | WrongResultCount {
   claim succeeds
     == (old results.size == @chunks.size
