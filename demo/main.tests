@@ -16,3 +16,8 @@ test "the demo cuts at punctuation, and capitalizes only the starts of sentences
       + "the harbor. Nobody was late.",
   ]
 }
+
+test "a sentence keeps its first character, even if that isn't ASCII" {
+  expect capitalize(words_of("élise won. “yes,” she said.")).join(" ")
+    == "Élise won. “yes,” she said."
+}
