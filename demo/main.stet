@@ -1,6 +1,7 @@
 // Capitalizes a transcript with a "model" that can only read 60 bytes at a time. The model needs to
 // see the word before each one, so the chunks overlap.
 import seams { Limits }
+import unicode
 
 const transcript = """
   the ferry left at dawn, with six cars aboard. fog came in off the headland, and the captain
@@ -39,11 +40,8 @@ fn capitalize(words: [Word]) -> List<Text> {
   List.filled_by(words.size, at => {
     text = words[at].text
     starts_sentence = at == 0 or words[at - 1].text.ends_with(".")
-    if starts_sentence {
-      text.first_bytes(1).upper_ascii() + text.last_bytes(text.size - 1)
-    } else {
-      text
-    }
+    initial = unicode.first_graphemes(text, 1)
+    if starts_sentence { unicode.upper(initial) + text[initial.size..] } else { text }
   })
 }
 
