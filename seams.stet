@@ -3,6 +3,9 @@
 
 pub module
 
+must not panic
+must terminate
+
 part limits, plan, rules, survey
 
 pub data NegativeSize { item: Size, size: Int }
