@@ -62,17 +62,19 @@ pub proof fn reader_is_never_overloaded(sizes: [Int], strengths: [Int], limits: 
   }
 }
 
-pub data Segment { size: Int, starts_at: u32, ends_at: u32 }
+pub data Segment { size: Int, starts_at: Int, ends_at: Int }
 
-// `split` is only proved for the functions that it's given here. These allow any size, and read
-// both sides of a boundary, so a proof can tell if it measures or rates the wrong items.
+// `split` is only proved for the functions that it's given here. These read both sides of a
+// boundary, so a proof can tell if it measures or rates the wrong items. A size can be any Int, and
+// the subtraction wraps so that a rating can too.
 pub fn split_at_pauses(segments: [Segment], limits: Limits) -> Plan {
   claim never panics
+  claim terminates
 
   seams.split(
     segments,
     limits,
     segment => segment.size,
-    (before, after) => Int(after.starts_at) - before.ends_at,
+    (before, after) => after.starts_at -% before.ends_at,
   )
 }

@@ -129,6 +129,13 @@ test "a rating sees the items on both sides, in order" {
   expect plan.chunks.map(chunk => Int(chunk.end)) == [2, 5]
 }
 
+test "a rating may be any Int" {
+  (least, most) = (Int.min_value(), Int.max_value())
+  ratings = [most, most - 1, least + 1, least, 0]
+  plan = split(ratings, Limits(2, min_size: 1), _ => 1, (before, _) => before)
+  expect plan.chunks.map(chunk => Int(chunk.end)) == [1, 2, 3, 5]
+}
+
 test "each item is measured once, and each boundary is rated once" {
   var measured = List<Int>(), rated = List<(Int, Int)>()
   _ = split(
