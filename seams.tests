@@ -55,6 +55,12 @@ test "the context shrinks to make room for a large item" {
   expect spans([1, 1, 1, 4], [0; 3], Limits(5, overlap: 3)) == [(0, 0, 3), (2, 3, 4)]
 }
 
+test "the context doesn't shrink to bring a stronger boundary into range" {
+  strengths = [0, 0, 9, 0, 0, 9]
+  expect spans([1; 7], strengths, Limits(3)) == [(0, 0, 3), (3, 3, 6), (6, 6, 7)]
+  expect spans([1; 7], strengths, Limits(3, overlap: 1)) == [(0, 0, 3), (2, 3, 5), (4, 5, 7)]
+}
+
 test "an oversized item has no context, and is never repeated" {
   expect spans([1, 0, 9, 1], [0; 3], Limits(5, overlap: 4)) == [(0, 0, 2), (2, 2, 3), (3, 3, 4)]
 }
