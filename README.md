@@ -45,16 +45,18 @@ demo/main.stet is a longer example, with paragraphs, sizes in bytes, and work th
 | `split_measured(sizes, strengths, limits)` | The same, from two lists of Ints. `strengths[i]` rates the boundary after item `i`, so there's one fewer of them, or it fails. Use it if measuring can fail, or a rating needs more than two items. |
 | `plan.chunks` | The chunks, in order. Each has the positions `start`, `owned_start` and `end` (exclusive), a `size` and `is_oversized`. |
 | `chunk.items(list)`, `.repeated(list)`, `.owned(list)` | The chunk's items in the list that was cut: all of them, the context, or the rest. Panics if the list is too short to hold the chunk. |
-| `plan.reassemble(results)` | Takes a list for each chunk, with a result for each of its items, repeats included. Returns one result for each item. Fails if any count is wrong. |
+| `plan.reassemble(results)` | Takes a list for each chunk, in the chunks' order, with a result for each of its items, repeats included. Returns one result for each item. Fails if any count is wrong. |
 
 A chunk's size is the sum of its items' sizes, in any unit, so count a separator in its item's size.
-Splitting takes linear time and memory, whatever the sizes and limits are: 0.1 to 0.2 s for five
+Splitting takes linear time and memory, whatever the sizes and limits are: 0.1 to 0.4 s for five
 million items. Your own work also grows with the repeats, and `overlap` limits only their total
-size, so a chunk may repeat any number of items of size 0.
+size, so a chunk may repeat any number of items of size 0. Keep `min_size` well above `overlap`, or
+chunk after chunk may repeat its whole context to own one new item.
 
 ## How it cuts
 1. A chunk begins by repeating as many of the previous chunk's last items as fit in `overlap`, and
-   still leave room for one new item. This context may begin at a weak boundary.
+   still leave room for one new item. This context may begin at a weak boundary, and is empty if the
+   previous chunk's last item is larger than `overlap`.
 2. If the rest of the list fits, the chunk takes it all. So the last chunk may be under `min_size`.
 3. Otherwise it ends at the strongest boundary that gives it a new item and a size from `min_size`
    to `max_size`. If several tie, the last one wins.
@@ -78,8 +80,8 @@ order `max_size`, `overlap`, `min_size`, with the value that you gave.
 The other calls are generic, and **their proofs stop at the types and functions that this folder
 uses,** such as the lists of Ints in proved.stet:
 - `split` cuts by the same rules, from each item's size and the rating of each pair of neighbors. It
-  fails exactly when a size is negative, and names the first. That it never panics is proved for the
-  one pair of functions in proved.stet.
+  fails exactly when a size is negative, and names the first. That it always finishes and never
+  panics is proved for the one pair of functions in proved.stet, which can return any Int.
 - `chunk.items`, `chunk.repeated` and `chunk.owned` return just the items at the chunk's positions,
   and don't panic if the list reaches the chunk's end. The owned items of all the chunks make up the
   list, and the repeated ones are the end of the chunk before.
@@ -91,9 +93,13 @@ uses,** such as the lists of Ints in proved.stet:
 `chunk.items`, `chunk.repeated` and `chunk.owned` check on every call that the list reaches the
 chunk's end, and panic if it doesn't. Nothing checks that it's the list that was cut.
 
+`reassemble` checks only the counts. It can't tell if you swap the results of two chunks that have
+the same number of items, so put them back in order if you work on chunks in parallel.
+
 ## What's only tested
 - That panic, for each of the three calls.
 - That `split` measures each item once, and rates each boundary once.
+- That items and results may be borrowed, or of a type that can't be copied.
 - The wording of the failures.
 - Linear time. test/large.stet cuts lists of five million items in 21 shapes, with equal, zero, mixed
   and oversized sizes, and reassembles five of them. It fails if one takes 30 s of CPU time, which
