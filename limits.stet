@@ -1,13 +1,14 @@
-// How large a chunk may be, and how much of the chunk before it it may repeat.
+// How large a chunk may be, how much of the chunk before it it may repeat, and where it has to end.
 
 part of seams
 
-// All three are in the unit of the items' sizes, such as bytes, tokens or milliseconds. Both
+// The sizes are in the unit of the items' sizes, such as bytes, tokens or milliseconds. Both
 // min_size and max_size count the items that a chunk repeats.
 pub type Limits {
   pub readonly max_size: Int,
   pub readonly overlap: Int,
   pub readonly min_size: Int,
+  pub readonly break_strength: Int? = none,
 } where 0 <= overlap < max_size and 0 <= min_size <= max_size
 
 pub type LimitsError = max_size(Int) | overlap(Int) | min_size(Int)
@@ -32,6 +33,8 @@ pub fn Limits.new(max_size: Int, overlap: Int = 0, min_size: Int? = none) -> Lim
     result.min_size == (min_size else (overlap + max_size + 1) / 2)
   }
 
+  claim if succeeds { result.break_strength is none }
+
   // A failure names the first limit that's wrong, with the value that the caller gave for it.
   claim if fails :max_size(given) { given == max_size and max_size < 1 }
   claim if fails :overlap(given) {
@@ -52,4 +55,13 @@ pub fn Limits.new(max_size: Int, overlap: Int = 0, min_size: Int? = none) -> Lim
   smallest = min_size else (max_size - (max_size - overlap) / 2)
   if not (0 <= smallest <= max_size) { fail :min_size(smallest) }
   Limits { max_size, overlap, min_size: smallest }
+}
+
+// Returns limits under which each boundary that's rated `strength` or higher is a break. The breaks
+// divide the list into sections, and each section is cut as if it were a list of its own.
+pub fn Limits.with_break_strength(self, strength: Int) -> Limits {
+  claim result == Limits { ..self, break_strength: strength }
+  claim never panics
+
+  Limits { ..self, break_strength: strength }
 }

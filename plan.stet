@@ -12,6 +12,8 @@ pub type Chunk {
   pub readonly size: Int,
   // Whether it's a single item that's larger than max_size.
   pub readonly is_oversized: Bool,
+  // The number of its section, which is how many breaks come before it.
+  pub readonly section: Size,
 } where start <= owned_start < end
 
 // Each of these three takes the whole list that was cut, and returns a part of it without copying.

@@ -19,6 +19,40 @@ pub spec fn keeps_limit(chunk: Chunk, sizes: [Int], limits: Limits) -> Bool {
     and (not chunk.is_oversized or chunk.end == chunk.start + 1)
 }
 
+// There's a break just before the item at `position`.
+pub spec fn is_break(strengths: [Int], limits: Limits, position: Int) -> Bool {
+  0 < position <= strengths.size
+    and limits.break_strength is some(break_strength)
+    and strengths[position - 1] >= break_strength
+}
+
+// Where the section that has `item` ends: at the next break, or else at the end of the list.
+pub spec fn section_end(strengths: [Int], limits: Limits, item: Int) -> Int {
+  require 0 <= item <= strengths.size
+  claim item < result <= strengths.size + 1
+  claim result == strengths.size + 1 or is_break(strengths, limits, result)
+  claim every position in item + 1..result { not is_break(strengths, limits, position) }
+  decreases strengths.size - item
+
+  if item == strengths.size or is_break(strengths, limits, item + 1) { return item + 1 }
+  section_end(strengths, limits, item + 1)
+}
+
+// The number of the section that has `item`, which is how many breaks come before it.
+pub spec fn section_number(strengths: [Int], limits: Limits, item: Int) -> Int {
+  require 0 <= item <= strengths.size
+
+  break_strength = limits.break_strength else return 0
+  strengths[..item].count(strength => strength >= break_strength)
+}
+
+// The chunk has no break inside it, counting its context, and reports the section that it's in.
+pub spec fn keeps_to_section(chunk: Chunk, strengths: [Int], limits: Limits) -> Bool {
+  chunk.owned_start <= strengths.size
+    and chunk.section == section_number(strengths, limits, chunk.owned_start)
+    and every position in chunk.start + 1..chunk.end { not is_break(strengths, limits, position) }
+}
+
 // A chunk from `start` up to `end` is in the allowed range.
 pub spec fn is_in_range(sizes: [Int], limits: Limits, start: Int, end: Int) -> Bool {
   require 0 <= start <= end <= sizes.size
@@ -37,9 +71,10 @@ pub spec fn is_best_end(
 ) -> Bool {
   if not (0 <= start <= owned_start < end <= sizes.size == strengths.size + 1) { return false }
 
-  // The end of the list isn't a cut, and there's no cut if the rest of the list fits.
-  if end == sizes.size { return true }
-  if size_between(sizes, start, sizes.size) <= limits.max_size { return false }
+  // A chunk can always end with its section, and has to if the rest of the section fits.
+  furthest = section_end(strengths, limits, owned_start)
+  if end >= furthest { return end == furthest }
+  if size_between(sizes, start, furthest) <= limits.max_size { return false }
 
   // A chunk is only too small if its next item doesn't fit.
   if size_between(sizes, start, end) < limits.min_size
@@ -65,17 +100,38 @@ pub spec fn can_repeat(sizes: [Int], limits: Limits, start: Int, owned_start: In
     and size_between(sizes, start, owned_start + 1) <= limits.max_size
 }
 
-// A chunk repeats only what it may, and couldn't repeat one more item.
-pub spec fn is_full_context(sizes: [Int], limits: Limits, start: Int, owned_start: Int) -> Bool {
+// A chunk repeats only what it may, and couldn't repeat one more item of its section.
+pub spec fn is_full_context(
+  sizes: [Int],
+  strengths: [Int],
+  limits: Limits,
+  start: Int,
+  owned_start: Int,
+) -> Bool {
   (start == owned_start or can_repeat(sizes, limits, start, owned_start))
-    and not can_repeat(sizes, limits, start - 1, owned_start)
+    and (is_break(strengths, limits, start)
+      or not can_repeat(sizes, limits, start - 1, owned_start))
+}
+
+// A chunk repeats as much as it may without starting before `earliest`.
+pub spec fn is_longest_context(
+  sizes: [Int],
+  limits: Limits,
+  earliest: Int,
+  start: Int,
+  owned_start: Int,
+) -> Bool {
+  earliest <= start
+    and (start == owned_start or can_repeat(sizes, limits, start, owned_start))
+    and (start == earliest or not can_repeat(sizes, limits, start - 1, owned_start))
 }
 
 pub spec fn follows_rules(plan: Plan, sizes: [Int], strengths: [Int], limits: Limits) -> Bool {
   plan.item_count == sizes.size and every chunk in plan.chunks {
     keeps_limit(chunk, sizes, limits)
+      and keeps_to_section(chunk, strengths, limits)
       and is_best_end(sizes, strengths, limits, chunk.start, chunk.owned_start, chunk.end)
-      and is_full_context(sizes, limits, chunk.start, chunk.owned_start)
+      and is_full_context(sizes, strengths, limits, chunk.start, chunk.owned_start)
   }
 }
 

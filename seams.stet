@@ -6,7 +6,7 @@ pub module
 must not panic
 must terminate
 
-part limits, plan, rules, survey
+part limits, plan, rules, sections, survey
 
 pub data NegativeSize { item: Size, size: Int }
 pub data WrongStrengthCount { expected: Size, given: Size }
@@ -79,6 +79,7 @@ fn make_plan(sizes: [Int], strengths: [Int], limits: Limits) -> Plan fails Negat
   }
 
   survey = Survey(sizes, strengths)
+  var section = Section(0, 0, strengths, limits)
   var chunks = List<Chunk>(), previous_start: Size = 0, done: Size = 0
   while done < sizes.size {
     invariant chunks.is_empty() or chunks[chunks.size - 1].start == previous_start
@@ -87,10 +88,16 @@ fn make_plan(sizes: [Int], strengths: [Int], limits: Limits) -> Plan fails Negat
     }
 
     // No context could reach back past the previous chunk's start, so the search can begin there.
-    invariant not can_repeat(sizes, limits, previous_start - 1, done)
+    invariant is_break(strengths, limits, previous_start)
+      or not can_repeat(sizes, limits, previous_start - 1, done)
     decreases sizes.size - done
 
-    chunk = survey.next_chunk(previous_start, done, limits)
+    if done == section.end {
+      section = Section(section.number + 1, done, strengths, limits)
+      previous_start = done  // As at the start of the list, there's nothing to repeat.
+    }
+
+    chunk = survey.next_chunk(section, previous_start, done, limits)
     chunks.push(chunk)
     (previous_start, done) = (chunk.start, chunk.end)
   }

@@ -86,29 +86,44 @@ fn Survey.size(self, start: Size, end: Size) -> i128 {
 }
 
 // Returns the chunk that owns the items from `owned_start` on. The chunk before it began at
-// `previous_start`.
-fn Survey.next_chunk(self, previous_start: Size, owned_start: Size, limits: Limits) -> Chunk {
+// `previous_start`, which for a section's first chunk is `owned_start`.
+fn Survey.next_chunk(
+  self,
+  section: Section,
+  previous_start: Size,
+  owned_start: Size,
+  limits: Limits,
+) -> Chunk {
   proved require previous_start <= owned_start < @sizes.size
-  proved require not can_repeat(@sizes, limits, previous_start - 1, owned_start)
+  proved require section.end == section_end(@strengths, limits, owned_start)
+  claim result.section == section.number
   claim result.owned_start == owned_start and result.start >= previous_start
   claim keeps_limit(result, @sizes, limits)
   claim is_best_end(@sizes, @strengths, limits, result.start, owned_start, result.end)
-  claim is_full_context(@sizes, limits, result.start, owned_start)
-  claim not can_repeat(@sizes, limits, result.start - 1, result.end)
+  claim is_longest_context(@sizes, limits, previous_start, result.start, owned_start)
+  claim if can_repeat(@sizes, limits, result.start - 1, result.end) {
+    can_repeat(@sizes, limits, result.start - 1, owned_start)
+  }
 
   proof @sizes_are_differences()
   start = @context_start(previous_start, owned_start, limits)
   is_oversized = @size(owned_start, owned_start + 1) > limits.max_size
-  end = if is_oversized { owned_start + 1 } else { @best_end(start, owned_start, limits) }
-  Chunk { start, owned_start, end, size: Int(@size(start, end)), is_oversized }
+  end = if is_oversized { owned_start + 1 } else { @best_end(section, start, owned_start, limits) }
+  Chunk {
+    start,
+    owned_start,
+    end,
+    size: Int(@size(start, end)),
+    is_oversized,
+    section: section.number,
+  }
 }
 
 // Searches forward, so that over the whole list it passes each item only once.
 fn Survey.context_start(self, previous_start: Size, owned_start: Size, limits: Limits) -> Size {
   proved require previous_start <= owned_start < @sizes.size
-  proved require not can_repeat(@sizes, limits, previous_start - 1, owned_start)
   claim previous_start <= result <= owned_start
-  claim is_full_context(@sizes, limits, result, owned_start)
+  claim is_longest_context(@sizes, limits, previous_start, result, owned_start)
 
   // Items of no size would fit even in this overlap, but the caller has asked for no repeats.
   if limits.overlap == 0 { return owned_start }
@@ -121,22 +136,22 @@ fn Survey.context_start(self, previous_start: Size, owned_start: Size, limits: L
   owned_start
 }
 
-fn Survey.best_end(self, start: Size, owned_start: Size, limits: Limits) -> Size {
+fn Survey.best_end(self, section: Section, start: Size, owned_start: Size, limits: Limits) -> Size {
   proved require start <= owned_start < @sizes.size
+  proved require section.end == section_end(@strengths, limits, owned_start)
   proved require size_between(@sizes, start, owned_start + 1) <= limits.max_size
   claim is_best_end(@sizes, @strengths, limits, start, owned_start, result)
   claim size_between(@sizes, start, result) <= limits.max_size
 
   proof @sizes_are_differences()
-  item_count = @totals.size - 1
-  if @size(start, item_count) <= limits.max_size { return item_count }
+  if @size(start, section.end) <= limits.max_size { return section.end }
 
   // Grow the chunk until it's large enough, or its next item doesn't fit.
   var last = owned_start
   while @size(start, last + 1) < limits.min_size and @size(start, last + 2) <= limits.max_size {
-    invariant owned_start <= last < item_count - 1 and @size(start, last + 1) <= limits.max_size
+    invariant owned_start <= last < section.end - 1 and @size(start, last + 1) <= limits.max_size
     invariant last == owned_start or @size(start, last) < limits.min_size
-    decreases item_count - last
+    decreases section.end - last
 
     last += 1
   }
@@ -144,9 +159,9 @@ fn Survey.best_end(self, start: Size, owned_start: Size, limits: Limits) -> Size
   // Then move on to each boundary that's at least as strong, for as long as it's in reach.
   spec first = last
   while @size(start, @rivals[last] + 1) <= limits.max_size {
-    invariant first <= last < item_count - 1 and @size(start, last + 1) <= limits.max_size
+    invariant first <= last < section.end - 1 and @size(start, last + 1) <= limits.max_size
     invariant every passed in first..last { @strengths[passed] <= @strengths[last] }
-    decreases item_count - last
+    decreases section.end - last
 
     last = @rivals[last]
   }

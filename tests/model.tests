@@ -3,8 +3,23 @@
 import random
 import seams { Limits }
 
-data Case { sizes: List<Int>, strengths: List<Int>, max_size: Int, overlap: Int, min_size: Int }
-data PlainChunk { start: Int, owned_start: Int, end: Int, size: Int, is_oversized: Bool }
+data Case {
+  sizes: List<Int>,
+  strengths: List<Int>,
+  max_size: Int,
+  overlap: Int,
+  min_size: Int,
+  break_strength: Int? = none,
+}
+
+data PlainChunk {
+  start: Int,
+  owned_start: Int,
+  end: Int,
+  size: Int,
+  is_oversized: Bool,
+  section: Int = 0,
+}
 
 fn Case.size(self, start: Int, end: Int) -> Int { @sizes[start..end].sum() }
 
@@ -34,7 +49,7 @@ fn Case.plain_end(self, start: Int, owned_start: Int) -> Int {
   best else furthest
 }
 
-fn Case.plain_chunks(self) -> List<PlainChunk> {
+fn Case.plain_section(self) -> List<PlainChunk> {
   var chunks = List<PlainChunk>(), owned_start = 0
   while owned_start < @sizes.size {
     start = @plain_start(owned_start)
@@ -47,18 +62,45 @@ fn Case.plain_chunks(self) -> List<PlainChunk> {
   chunks
 }
 
+// Copies each section into a list of its own, cuts that, and moves its chunks back into place.
+fn Case.plain_chunks(self) -> List<PlainChunk> {
+  var chunks = List<PlainChunk>(), start = 0, section = 0
+  for end in 1..=@sizes.size {
+    if end == @sizes.size or (@break_strength is some(least) and @strengths[end - 1] >= least) {
+      alone = Case { ..self, sizes: @sizes[start..end], strengths: @strengths[start..end - 1] }
+      for chunk in alone.plain_section() {
+        chunks.push(PlainChunk {
+          ..chunk,
+          start: start + chunk.start,
+          owned_start: start + chunk.owned_start,
+          end: start + chunk.end,
+          section,
+        })
+      }
+
+      (start, section) = (end, section + 1)
+    }
+  }
+
+  chunks
+}
+
 fn Case.real_chunks(self) -> List<PlainChunk> {
-  plan = seams.split_measured(@sizes, @strengths, Limits(@max_size, @overlap, @min_size))
+  var limits = Limits(@max_size, @overlap, @min_size)
+  if @break_strength is some(strength) { limits = limits.with_break_strength(strength) }
+  plan = seams.split_measured(@sizes, @strengths, limits)
   plan.chunks.map(chunk => PlainChunk {
     start: chunk.start,
     owned_start: chunk.owned_start,
     end: chunk.end,
     size: chunk.size,
     is_oversized: chunk.is_oversized,
+    section: chunk.section,
   })
 }
 
 test "every small case is cut as the plain version cuts it" {
+  break_strength: Int? = each(none, 1, 2)
   for sizes in 0..256 {
     for strengths in 0..27 {
       for overlap in 0..2 {
@@ -69,6 +111,7 @@ test "every small case is cut as the plain version cuts it" {
             max_size: 2,
             overlap,
             min_size,
+            break_strength,
           }
 
           expect case.real_chunks() == case.plain_chunks()
@@ -97,4 +140,7 @@ test "longer lists are cut as the plain version cuts them" (seed: u64) {
   }
 
   expect case.real_chunks() == case.plain_chunks()
+
+  with_breaks = Case { ..case, break_strength: strength_count - 4 - rng.below(3) }
+  expect with_breaks.real_chunks() == with_breaks.plain_chunks()
 }
