@@ -8,8 +8,12 @@ pub type Limits {
   pub readonly max_size: Int,
   pub readonly overlap: Int,
   pub readonly min_size: Int,
+  pub readonly min_overlap: Int? = none,
   pub readonly break_strength: Int? = none,
-} where 0 <= overlap < max_size and 0 <= min_size <= max_size
+}
+  where 0 <= overlap < max_size
+    and 0 <= min_size <= max_size
+    and 0 <= (min_overlap else 0) <= overlap
 
 pub type LimitsError = max_size(Int) | overlap(Int) | min_size(Int)
 
@@ -23,6 +27,13 @@ LimitsError is Shown {
   }
 }
 
+// This isn't a case of LimitsError, since a program that matches those would no longer build.
+pub data WrongMinOverlap { given: Int }
+
+WrongMinOverlap is Shown {
+  fn text(self) -> Text { "min_overlap is {@given}, but has to be from 0 to overlap" }
+}
+
 // By default min_size is halfway from overlap to max_size, so that repeated items alone never make
 // a chunk large enough to cut.
 pub fn Limits.new(max_size: Int, overlap: Int = 0, min_size: Int? = none) -> Limits
@@ -33,7 +44,7 @@ pub fn Limits.new(max_size: Int, overlap: Int = 0, min_size: Int? = none) -> Lim
     result.min_size == (min_size else (overlap + max_size + 1) / 2)
   }
 
-  claim if succeeds { result.break_strength is none }
+  claim if succeeds { result.min_overlap is none and result.break_strength is none }
 
   // A failure names the first limit that's wrong, with the value that the caller gave for it.
   claim if fails :max_size(given) { given == max_size and max_size < 1 }
@@ -55,6 +66,18 @@ pub fn Limits.new(max_size: Int, overlap: Int = 0, min_size: Int? = none) -> Lim
   smallest = min_size else (max_size - (max_size - overlap) / 2)
   if not (0 <= smallest <= max_size) { fail :min_size(smallest) }
   Limits { max_size, overlap, min_size: smallest }
+}
+
+// Returns limits under which a chunk may shorten its context, down to a size of `min_overlap`, so
+// as to end at a stronger boundary, or else to begin at one.
+pub fn Limits.with_min_overlap(self, min_overlap: Int) -> Limits fails WrongMinOverlap {
+  claim succeeds == (0 <= min_overlap <= @overlap)
+  claim if succeeds { result == Limits { ..self, min_overlap } }
+  claim if fails WrongMinOverlap { given } { given == min_overlap }
+  claim never panics
+
+  if not (0 <= min_overlap <= @overlap) { fail WrongMinOverlap { given: min_overlap } }
+  Limits { ..self, min_overlap }
 }
 
 // Returns limits under which each boundary that's rated `strength` or higher is a break. The breaks

@@ -29,3 +29,23 @@ expect "{LimitsError.overlap(10)}"
   == "overlap is 10, but has to be at least 0 and less than max_size"
 
 expect "{LimitsError.min_size(11)}" == "min_size is 11, but has to be from 0 to max_size"
+
+fn limits_with(min_size: Int, min_overlap: Int) -> Limits {
+  Limits(5, overlap: 2, min_size: min_size).with_min_overlap(min_overlap)
+}
+
+test "min_overlap is from 0 to the overlap, and is checked after the other limits" {
+  given = each(3, -1)
+  expect Limits(5, overlap: 2).with_min_overlap(given) fails WrongMinOverlap { given: named }
+    and named == given
+  expect limits_with(min_size: 6, min_overlap: given) fails LimitsError(:min_size(6))
+  expect Limits(5, overlap: 2).with_min_overlap(each(0, 2)) succeeds
+}
+
+expect "{WrongMinOverlap { given: 3 }}" == "min_overlap is 3, but has to be from 0 to overlap"
+
+test "the two settings can be given in either order" {
+  limits = Limits(5, overlap: 2)
+  expect limits.with_min_overlap(1).with_break_strength(7)
+    == limits.with_break_strength(7).with_min_overlap(1)
+}

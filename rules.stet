@@ -126,12 +126,101 @@ pub spec fn is_longest_context(
     and (start == earliest or not can_repeat(sizes, limits, start - 1, owned_start))
 }
 
+// A chunk may have its longest context, or a shorter one whose size is at least min_overlap.
+pub spec fn is_allowed_start(
+  sizes: [Int],
+  limits: Limits,
+  earliest: Int,
+  start: Int,
+  owned_start: Int,
+) -> Bool {
+  if is_longest_context(sizes, limits, earliest, start, owned_start) { return true }
+  min_overlap = limits.min_overlap else return false
+  0 <= earliest <= start <= owned_start < sizes.size
+    and (start == owned_start or can_repeat(sizes, limits, start, owned_start))
+    and size_between(sizes, start, owned_start) >= min_overlap
+}
+
+// From `start`, a chunk that isn't oversized would be cut at `end`.
+pub spec fn leads_to(
+  sizes: [Int],
+  strengths: [Int],
+  limits: Limits,
+  start: Int,
+  owned_start: Int,
+  end: Int,
+) -> Bool {
+  is_best_end(sizes, strengths, limits, start, owned_start, end)
+    and size_between(sizes, start, end) <= limits.max_size
+}
+
+// The boundary before `position` is stronger than the one before `other`. The list's beginning and
+// end are stronger than any rating.
+pub spec fn is_stronger(strengths: [Int], position: Int, other: Int) -> Bool {
+  0 < other <= strengths.size
+    and (not (0 < position <= strengths.size) or strengths[position - 1] > strengths[other - 1])
+}
+
+// The stronger cut wins, then the stronger start, and then the earlier start.
+pub spec fn is_preferred(
+  strengths: [Int],
+  start: Int,
+  end: Int,
+  other_start: Int,
+  other_end: Int,
+) -> Bool {
+  if is_stronger(strengths, end, other_end) { return true }
+  if is_stronger(strengths, other_end, end) { return false }
+  if is_stronger(strengths, start, other_start) { return true }
+  if is_stronger(strengths, other_start, start) { return false }
+  start < other_start
+}
+
+// `start` is allowed, and no other allowed start, with the cut that it leads to, is preferred.
+pub spec fn is_best_start(
+  sizes: [Int],
+  strengths: [Int],
+  limits: Limits,
+  earliest: Int,
+  start: Int,
+  owned_start: Int,
+  end: Int,
+) -> Bool {
+  is_allowed_start(sizes, limits, earliest, start, owned_start)
+    and every other in earliest..=owned_start {
+      every other_end in owned_start + 1..=sizes.size {
+        if is_allowed_start(sizes, limits, earliest, other, owned_start)
+            and leads_to(sizes, strengths, limits, other, owned_start, other_end) {
+          not is_preferred(strengths, other, other_end, start, end)
+        }
+      }
+    }
+}
+
+// How far back the context of `chunks[at]` may reach: to the start of the chunk before it, unless
+// it's the first of its section.
+pub spec fn earliest_start(chunks: [Chunk], at: Int, strengths: [Int], limits: Limits) -> Int {
+  require 0 <= at < chunks.size
+
+  owned_start = chunks[at].owned_start
+  if at == 0 or is_break(strengths, limits, owned_start) {
+    owned_start
+  } else {
+    chunks[at - 1].start
+  }
+}
+
 pub spec fn follows_rules(plan: Plan, sizes: [Int], strengths: [Int], limits: Limits) -> Bool {
-  plan.item_count == sizes.size and every chunk in plan.chunks {
+  plan.item_count == sizes.size and every at, chunk in plan.chunks {
+    earliest = earliest_start(plan.chunks, at, strengths, limits)
     keeps_limit(chunk, sizes, limits)
       and keeps_to_section(chunk, strengths, limits)
       and is_best_end(sizes, strengths, limits, chunk.start, chunk.owned_start, chunk.end)
-      and is_full_context(sizes, strengths, limits, chunk.start, chunk.owned_start)
+      and is_best_start(
+        sizes, strengths, limits, earliest, chunk.start, chunk.owned_start, chunk.end,
+      )
+      and (limits.min_overlap is not none
+        or is_full_context(sizes, strengths, limits, chunk.start, chunk.owned_start))
   }
 }
 

@@ -87,8 +87,9 @@ fn make_plan(sizes: [Int], strengths: [Int], limits: Limits) -> Plan fails Negat
       owner_count(chunks, item) == if item < done { 1 } else { 0 }
     }
 
-    // No context could reach back past the previous chunk's start, so the search can begin there.
-    invariant is_break(strengths, limits, previous_start)
+    // Unless the previous chunk's context was cut short, no context could reach back past it.
+    invariant limits.min_overlap is not none
+      or is_break(strengths, limits, previous_start)
       or not can_repeat(sizes, limits, previous_start - 1, done)
     decreases sizes.size - done
 

@@ -10,7 +10,7 @@ type Survey {
   // item's position. Boundary i is the one that follows item i.
   rivals: List<Size>,
   sizes: ProofOnly<List<Int>>,
-  strengths: ProofOnly<List<Int>>,
+  strengths: [Int],
 }
   claim are_totals(@totals, @sizes)
   claim @rivals.size == @strengths.size == max(@sizes.size - 1, 0)
@@ -38,7 +38,7 @@ fn Survey.new(sizes: [Int], strengths: [Int]) -> Survey {
     totals: running_totals(sizes),
     rivals: find_rivals(strengths),
     sizes: proof_only(sizes),
-    strengths: proof_only(strengths),
+    strengths,
   }
 }
 
@@ -100,15 +100,21 @@ fn Survey.next_chunk(
   claim result.owned_start == owned_start and result.start >= previous_start
   claim keeps_limit(result, @sizes, limits)
   claim is_best_end(@sizes, @strengths, limits, result.start, owned_start, result.end)
-  claim is_longest_context(@sizes, limits, previous_start, result.start, owned_start)
+  claim is_best_start(
+    @sizes, @strengths, limits, previous_start, result.start, owned_start, result.end,
+  )
   claim if can_repeat(@sizes, limits, result.start - 1, result.end) {
     can_repeat(@sizes, limits, result.start - 1, owned_start)
   }
 
   proof @sizes_are_differences()
-  start = @context_start(previous_start, owned_start, limits)
   is_oversized = @size(owned_start, owned_start + 1) > limits.max_size
-  end = if is_oversized { owned_start + 1 } else { @best_end(section, start, owned_start, limits) }
+  (start, end) = if is_oversized {
+    (owned_start, owned_start + 1)
+  } else {
+    @best_span(section, previous_start, owned_start, limits)
+  }
+
   Chunk {
     start,
     owned_start,
@@ -117,6 +123,42 @@ fn Survey.next_chunk(
     is_oversized,
     section: section.number,
   }
+}
+
+// Returns the start and the end of a chunk that isn't oversized.
+fn Survey.best_span(
+  self,
+  section: Section,
+  previous_start: Size,
+  owned_start: Size,
+  limits: Limits,
+) -> (Size, Size) {
+  proved require previous_start <= owned_start < @sizes.size
+  proved require section.end == section_end(@strengths, limits, owned_start)
+  proved require size_between(@sizes, owned_start, owned_start + 1) <= limits.max_size
+  claim leads_to(@sizes, @strengths, limits, result.0, owned_start, result.1)
+  claim is_best_start(@sizes, @strengths, limits, previous_start, result.0, owned_start, result.1)
+
+  longest = @context_start(previous_start, owned_start, limits)
+  var best_start = longest, best_end = @best_end(section, longest, owned_start, limits)
+  min_overlap = limits.min_overlap else return (best_start, best_end)
+
+  for start in longest + 1..owned_start + 1 {
+    if @size(start, owned_start) < min_overlap { break }
+
+    end = @best_end(section, start, owned_start, limits)
+    if (@rank(end), @rank(start)) > (@rank(best_end), @rank(best_start)) {
+      (best_start, best_end) = (start, end)
+    }
+  }
+
+  (best_start, best_end)
+}
+
+// The strength of the boundary before `position`, with the list's two ends above any Int. A break
+// needs no such help, since it's already stronger than any boundary inside a section.
+fn Survey.rank(self, position: Size) -> i128 {
+  if 0 < position <= @strengths.size { @strengths[position - 1] } else { i128(Int.max_value()) + 1 }
 }
 
 // Searches forward, so that over the whole list it passes each item only once.

@@ -9,6 +9,7 @@ data Case {
   max_size: Int,
   overlap: Int,
   min_size: Int,
+  min_overlap: Int? = none,
   break_strength: Int? = none,
 }
 
@@ -23,9 +24,10 @@ data PlainChunk {
 
 fn Case.size(self, start: Int, end: Int) -> Int { @sizes[start..end].sum() }
 
-fn Case.plain_start(self, owned_start: Int) -> Int {
+fn Case.plain_start(self, previous_start: Int, owned_start: Int) -> Int {
   var start = owned_start
   while start > 0 and @overlap > 0 {
+    if @min_overlap is not none and start == previous_start { break }
     if @size(start - 1, owned_start) > @overlap { break }
     if @size(start - 1, owned_start + 1) > @max_size { break }
     start -= 1
@@ -49,10 +51,29 @@ fn Case.plain_end(self, start: Int, owned_start: Int) -> Int {
   best else furthest
 }
 
+// The list's beginning and end outrank every rating.
+fn Case.rank(self, position: Int) -> (Bool, Int) {
+  if position == 0 or position == @sizes.size {
+    (true, 0)
+  } else {
+    (false, @strengths[position - 1])
+  }
+}
+
+fn Case.chosen_start(self, longest: Int, owned_start: Int) -> Int {
+  var starts: List<Int> = [longest]
+  for start in longest + 1..=owned_start {
+    if @min_overlap is some(least) and @size(start, owned_start) >= least { starts.push(start) }
+  }
+
+  starts.sort_by(start => (@rank(@plain_end(start, owned_start)), @rank(start), -start))
+  starts[starts.size - 1]
+}
+
 fn Case.plain_section(self) -> List<PlainChunk> {
-  var chunks = List<PlainChunk>(), owned_start = 0
+  var chunks = List<PlainChunk>(), start = 0, owned_start = 0
   while owned_start < @sizes.size {
-    start = @plain_start(owned_start)
+    start = @chosen_start(@plain_start(start, owned_start), owned_start)
     end = @plain_end(start, owned_start)
     size = @size(start, end)
     chunks.push(PlainChunk { start, owned_start, end, size, is_oversized: size > @max_size })
@@ -87,6 +108,7 @@ fn Case.plain_chunks(self) -> List<PlainChunk> {
 
 fn Case.real_chunks(self) -> List<PlainChunk> {
   var limits = Limits(@max_size, @overlap, @min_size)
+  if @min_overlap is some(least) { limits = limits.with_min_overlap(least) }
   if @break_strength is some(strength) { limits = limits.with_break_strength(strength) }
   plan = seams.split_measured(@sizes, @strengths, limits)
   plan.chunks.map(chunk => PlainChunk {
@@ -98,6 +120,8 @@ fn Case.real_chunks(self) -> List<PlainChunk> {
     section: chunk.section,
   })
 }
+
+fn Case.compare(self) { expect @real_chunks() == @plain_chunks() }
 
 test "every small case is cut as the plain version cuts it" {
   break_strength: Int? = each(none, 1, 2)
@@ -114,7 +138,8 @@ test "every small case is cut as the plain version cuts it" {
             break_strength,
           }
 
-          expect case.real_chunks() == case.plain_chunks()
+          case.compare()
+          for min_overlap in 0..=overlap { Case { ..case, min_overlap }.compare() }
         }
       }
     }
@@ -139,8 +164,10 @@ test "longer lists are cut as the plain version cuts them" (seed: u64) {
     min_size: rng.below(max_size + 1),
   }
 
-  expect case.real_chunks() == case.plain_chunks()
-
-  with_breaks = Case { ..case, break_strength: strength_count - 4 - rng.below(3) }
-  expect with_breaks.real_chunks() == with_breaks.plain_chunks()
+  min_overlap = rng.below(case.overlap + 1)
+  break_strength = strength_count - 4 - rng.below(3)
+  case.compare()
+  Case { ..case, min_overlap }.compare()
+  Case { ..case, break_strength }.compare()
+  Case { ..case, min_overlap, break_strength }.compare()
 }
