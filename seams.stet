@@ -79,6 +79,12 @@ fn make_plan(sizes: [Int], strengths: [Int], limits: Limits) -> Plan fails Negat
   }
 
   survey = Survey(sizes, strengths)
+  var known_ends: List<Size> = if limits.min_overlap is none {
+    []
+  } else {
+    List.filled(sizes.size, 0)
+  }
+
   var section = Section(0, 0, strengths, limits)
   var chunks = List<Chunk>(), previous_start: Size = 0, done: Size = 0
   while done < sizes.size {
@@ -98,7 +104,7 @@ fn make_plan(sizes: [Int], strengths: [Int], limits: Limits) -> Plan fails Negat
       previous_start = done  // As at the start of the list, there's nothing to repeat.
     }
 
-    chunk = survey.next_chunk(section, previous_start, done, limits)
+    chunk = survey.next_chunk(edit known_ends, section, previous_start, done, limits)
     chunks.push(chunk)
     (previous_start, done) = (chunk.start, chunk.end)
   }

@@ -89,6 +89,7 @@ fn Survey.size(self, start: Size, end: Size) -> i128 {
 // `previous_start`, which for a section's first chunk is `owned_start`.
 fn Survey.next_chunk(
   self,
+  edit known_ends: List<Size>,
   section: Section,
   previous_start: Size,
   owned_start: Size,
@@ -112,7 +113,7 @@ fn Survey.next_chunk(
   (start, end) = if is_oversized {
     (owned_start, owned_start + 1)
   } else {
-    @best_span(section, previous_start, owned_start, limits)
+    @best_span(edit known_ends, section, previous_start, owned_start, limits)
   }
 
   Chunk {
@@ -125,9 +126,11 @@ fn Survey.next_chunk(
   }
 }
 
-// Returns the start and the end of a chunk that isn't oversized.
+// Returns the start and the end of a chunk that isn't oversized. known_ends[start] is the cut that
+// `start` led to when it was last tried, or 0.
 fn Survey.best_span(
   self,
+  edit known_ends: List<Size>,
   section: Section,
   previous_start: Size,
   owned_start: Size,
@@ -143,10 +146,18 @@ fn Survey.best_span(
   var best_start = longest, best_end = @best_end(section, longest, owned_start, limits)
   min_overlap = limits.min_overlap else return (best_start, best_end)
 
+  var end = best_end
   for start in longest + 1..owned_start + 1 {
     if @size(start, owned_start) < min_overlap { break }
 
-    end = @best_end(section, start, owned_start, limits)
+    // A cut that's still ahead is still the best from its start. Otherwise the search resumes at
+    // the previous start's cut, since a later start never leads to an earlier one. Together, these
+    // keep the searches linear over the whole list.
+    if known_ends[start] <= owned_start {
+      known_ends[start] = @best_end(section, start, end - 1, limits)
+    }
+
+    end = known_ends[start]
     if (@rank(end), @rank(start)) > (@rank(best_end), @rank(best_start)) {
       (best_start, best_end) = (start, end)
     }

@@ -129,9 +129,49 @@ fn check_oversized_items() {
   }
 }
 
+fn check_breaks() {
+  wide = Limits(1_000_000, overlap: 200_000).with_break_strength(0)
+  check_reassembly(check_cuts("all breaks", wide, _ => 1, rising, item_count))
+  _ = check_cuts("all breaks, min_overlap", wide.with_min_overlap(0), _ => 1, rising, item_count)
+
+  // Each sentence is a section, whose chunks own 10, 8 and 2 items.
+  narrow = Limits(10, overlap: 2).with_break_strength(1)
+  _ = check_cuts("sentence breaks", narrow, _ => 1, sentences, 750_000)
+  _ = check_cuts("no break found", narrow, _ => 1, level, 625_000)
+}
+
+fn check_min_overlap() {
+  for size in [10, 1000, 1_000_000] {
+    fifth = size / 5
+    limits = Limits(size, overlap: fifth).with_min_overlap(0)
+    shape = "min_overlap, {size} in a chunk"
+
+    // The furthest cut is the strongest, so nothing is repeated.
+    _ = check_cuts("{shape}, rising", limits, _ => 1, rising, item_count / size)
+
+    // Every chunk but the first and the last repeats a fifth, and owns four fifths, or else two.
+    level_count = 2 + (item_count - 10 * fifth).ceil_div(4 * fifth)
+    falling_count = 2 + (item_count - 8 * fifth).ceil_div(2 * fifth)
+    _ = check_cuts("{shape}, level", limits, _ => 1, level, level_count)
+    _ = check_cuts("{shape}, falling", limits, _ => 1, falling, falling_count)
+  }
+
+  // Each of 15,000 chunks keeps the first item, and owns one empty one. Without that first item it
+  // would run on to the last, so it's slow to search again for a cut that was turned down before.
+  _ = check_cuts(
+    "min_overlap, a distant cut turned down",
+    Limits(10, overlap: 5, min_size: 5).with_min_overlap(0),
+    at => if at == 0 { 5 } else { empty_until_last(at) },
+    at => max(15_000 - at, 0),
+    15_002,
+  )
+}
+
 fn main() {
   check_equal_sizes()
   check_empty_items()
   check_mixed_sizes()
   check_oversized_items()
+  check_breaks()
+  check_min_overlap()
 }
