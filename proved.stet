@@ -62,6 +62,41 @@ pub proof fn reader_is_never_overloaded(sizes: [Int], strengths: [Int], limits: 
   }
 }
 
+// Whatever reads a chunk is never handed parts of two chapters, and the chunk's label counts
+// the chapters before it. This too uses nothing from rules.stet.
+pub proof fn chapters_are_never_mixed(
+  sizes: [Int],
+  strengths: [Int],
+  limits: Limits,
+  chapter: Int,
+) {
+  claim if seams.split_measured(
+    sizes,
+    strengths,
+    limits.with_break_strength(chapter),
+  ) returns plan {
+    every chunk in plan.chunks {
+      chunk.end <= sizes.size
+        and chunk.section == strengths[..chunk.owned_start].count(strength => strength >= chapter)
+        and every inside in chunk.start..chunk.end - 1 { strengths[inside] < chapter }
+    }
+  }
+}
+
+// A reader gets less context than min_overlap only if one more item can't be had: it's across a
+// break, it wasn't in the chunk before, or it doesn't fit.
+pub proof fn context_is_never_starved(sizes: [Int], strengths: [Int], limits: Limits, at: Size) {
+  claim if seams.split_measured(sizes, strengths, limits) returns plan
+      and 0 < at < plan.chunks.size {
+    chunk = plan.chunks[at]
+    chunk.repeated(sizes).sum() >= (limits.min_overlap else limits.overlap)
+      or chunk.start == plan.chunks[at - 1].start
+      or (limits.break_strength is some(chapter) and strengths[chunk.start - 1] >= chapter)
+      or sizes[chunk.start - 1..chunk.owned_start].sum() > limits.overlap
+      or sizes[chunk.start - 1..chunk.owned_start + 1].sum() > limits.max_size
+  }
+}
+
 pub data Segment { size: Int, starts_at: Int, ends_at: Int }
 
 // `split` is only proved for the functions that it's given here. These read both sides of a

@@ -6,7 +6,7 @@ pub module
 must not panic
 must terminate
 
-part limits, plan, rules, sections, survey
+part limits, plan, rules, sections, survey, proofs/cuts
 
 pub data NegativeSize { item: Size, size: Int }
 pub data WrongStrengthCount { expected: Size, given: Size }
@@ -91,6 +91,30 @@ fn make_plan(sizes: [Int], strengths: [Int], limits: Limits) -> Plan fails Negat
     invariant chunks.is_empty() or chunks[chunks.size - 1].start == previous_start
     invariant every item in 0..sizes.size {
       owner_count(chunks, item) == if item < done { 1 } else { 0 }
+    }
+
+    invariant survey.are_known_ends(known_ends, done, limits)
+    invariant done <= sizes.size and previous_start <= max(done - 1, 0)
+    invariant section.end == section_end(strengths, limits, max(done - 1, 0))
+    invariant section.number == section_number(strengths, limits, max(done - 1, 0))
+    invariant every position in previous_start + 1..done {
+      not is_break(strengths, limits, position)
+    }
+
+    invariant every chunk in chunks { keeps_limit(chunk, sizes, limits) }
+    invariant every chunk in chunks { keeps_to_section(chunk, strengths, limits) }
+    invariant every chunk in chunks {
+      is_best_end(sizes, strengths, limits, chunk.start, chunk.owned_start, chunk.end)
+    }
+
+    invariant every chunk in chunks {
+      limits.min_overlap is not none
+        or is_full_context(sizes, strengths, limits, chunk.start, chunk.owned_start)
+    }
+
+    invariant every at, chunk in chunks {
+      earliest = earliest_start(chunks, at, strengths, limits)
+      is_best_start(sizes, strengths, limits, earliest, chunk.start, chunk.owned_start, chunk.end)
     }
 
     // Unless the previous chunk's context was cut short, no context could reach back past it.

@@ -97,6 +97,8 @@ fn Survey.next_chunk(
 ) -> Chunk {
   proved require previous_start <= owned_start < @sizes.size
   proved require section.end == section_end(@strengths, limits, owned_start)
+  proved require @are_known_ends(known_ends, owned_start, limits)
+  claim @are_known_ends(known_ends, result.end, limits)
   claim result.section == section.number
   claim result.owned_start == owned_start and result.start >= previous_start
   claim keeps_limit(result, @sizes, limits)
@@ -116,6 +118,7 @@ fn Survey.next_chunk(
     @best_span(edit known_ends, section, previous_start, owned_start, limits)
   }
 
+  proof @ends_stay_known(known_ends, owned_start, end, limits)
   Chunk {
     start,
     owned_start,
@@ -139,15 +142,33 @@ fn Survey.best_span(
   proved require previous_start <= owned_start < @sizes.size
   proved require section.end == section_end(@strengths, limits, owned_start)
   proved require size_between(@sizes, owned_start, owned_start + 1) <= limits.max_size
+  proved require @are_known_ends(known_ends, owned_start, limits)
+  claim @are_known_ends(known_ends, owned_start, limits)
   claim leads_to(@sizes, @strengths, limits, result.0, owned_start, result.1)
   claim is_best_start(@sizes, @strengths, limits, previous_start, result.0, owned_start, result.1)
 
+  proof @sizes_are_differences()
   longest = @context_start(previous_start, owned_start, limits)
   var best_start = longest, best_end = @best_end(section, longest, owned_start, limits)
+  proof @start_has_one_cut(longest, owned_start, best_end, limits)
+  proof @allowed_starts(previous_start, longest, owned_start, limits)
   min_overlap = limits.min_overlap else return (best_start, best_end)
 
   var end = best_end
   for start in longest + 1..owned_start + 1 {
+    invariant @are_known_ends(known_ends, owned_start, limits)
+    invariant leads_to(@sizes, @strengths, limits, start - 1, owned_start, end)
+    invariant leads_to(@sizes, @strengths, limits, best_start, owned_start, best_end)
+    invariant longest <= best_start < start
+    invariant is_allowed_start(@sizes, limits, previous_start, best_start, owned_start)
+    invariant every other in longest..start {
+      every other_end in owned_start + 1..=@sizes.size {
+        if leads_to(@sizes, @strengths, limits, other, owned_start, other_end) {
+          not is_preferred(@strengths, other, other_end, best_start, best_end)
+        }
+      }
+    }
+
     if @size(start, owned_start) < min_overlap { break }
 
     // A cut that's still ahead is still the best from its start. Otherwise the search resumes at
@@ -155,9 +176,11 @@ fn Survey.best_span(
     // keep the searches linear over the whole list.
     if known_ends[start] <= owned_start {
       known_ends[start] = @best_end(section, start, end - 1, limits)
+      proof @search_can_resume(start, owned_start, end, known_ends[start], limits)
     }
 
     end = known_ends[start]
+    proof @start_has_one_cut(start, owned_start, end, limits)
     if (@rank(end), @rank(start)) > (@rank(best_end), @rank(best_start)) {
       (best_start, best_end) = (start, end)
     }

@@ -1,0 +1,91 @@
+// Why the search for one cut can reuse the search for another. Nothing here is compiled.
+
+part of seams
+
+// Each known end that's past `owned_start` is the cut that its start leads to.
+spec fn Survey.are_known_ends(self, ends: [Size], owned_start: Int, limits: Limits) -> Bool {
+  (limits.min_overlap is none or ends.size == @sizes.size) and every start, end in ends {
+    end <= owned_start or leads_to(@sizes, @strengths, limits, start, owned_start, end)
+  }
+}
+
+proof fn Survey.start_has_one_cut(self, start: Int, owned_start: Int, end: Int, limits: Limits) {
+  require leads_to(@sizes, @strengths, limits, start, owned_start, end)
+  claim every other in owned_start + 1..=@sizes.size {
+    if leads_to(@sizes, @strengths, limits, start, owned_start, other) { other == end }
+  }
+
+  @sizes_are_differences()
+}
+
+// The search from `start` can skip the boundaries before the previous start's cut.
+proof fn Survey.search_can_resume(
+  self,
+  start: Int,
+  owned_start: Int,
+  previous_end: Int,
+  end: Int,
+  limits: Limits,
+) {
+  require start <= owned_start
+  require leads_to(@sizes, @strengths, limits, start - 1, owned_start, previous_end)
+  require leads_to(@sizes, @strengths, limits, start, previous_end - 1, end)
+  claim leads_to(@sizes, @strengths, limits, start, owned_start, end)
+
+  @sizes_are_differences()
+  prove section_end(@strengths, limits, previous_end - 1)
+    == section_end(@strengths, limits, owned_start)
+  prove every other in owned_start + 1..previous_end {
+    if is_in_range(@sizes, limits, start, other) {
+      is_in_range(@sizes, limits, start - 1, other)
+        and is_in_range(@sizes, limits, start, previous_end)
+    }
+  }
+}
+
+proof fn Survey.cut_stays_best(
+  self,
+  start: Int,
+  owned_start: Int,
+  later: Int,
+  end: Int,
+  limits: Limits,
+) {
+  require leads_to(@sizes, @strengths, limits, start, owned_start, end)
+  require owned_start <= later < end
+  claim leads_to(@sizes, @strengths, limits, start, later, end)
+
+  prove section_end(@strengths, limits, later) == section_end(@strengths, limits, owned_start)
+}
+
+proof fn Survey.ends_stay_known(self, ends: [Size], owned_start: Int, later: Int, limits: Limits) {
+  require @are_known_ends(ends, owned_start, limits) and owned_start <= later
+  claim @are_known_ends(ends, later, limits)
+
+  prove every start, end in ends {
+    if end > later { leads_to(@sizes, @strengths, limits, start, later, end) }
+  } by {
+    @cut_stays_best(start, owned_start, later, end, limits)
+  }
+}
+
+// The allowed starts are a run that begins with the longest context's.
+proof fn Survey.allowed_starts(
+  self,
+  earliest: Size,
+  longest: Size,
+  owned_start: Size,
+  limits: Limits,
+) {
+  require owned_start < @sizes.size
+  require is_longest_context(@sizes, limits, earliest, longest, owned_start)
+  claim every start in earliest..=owned_start {
+    is_allowed_start(@sizes, limits, earliest, start, owned_start)
+      == (start == longest
+        or (start > longest
+          and limits.min_overlap is some(least)
+          and size_between(@sizes, start, owned_start) >= least))
+  }
+
+  @sizes_are_differences()
+}
