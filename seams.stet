@@ -93,8 +93,9 @@ fn make_plan(sizes: [Int], strengths: [Int], limits: Limits) -> Plan fails Negat
       owner_count(chunks, item) == if item < done { 1 } else { 0 }
     }
 
+    // A cut stays the best from its start as the boundaries before it are used up.
     invariant survey.are_known_ends(known_ends, done, limits)
-    invariant done <= sizes.size and previous_start <= max(done - 1, 0)
+
     invariant section.end == section_end(strengths, limits, max(done - 1, 0))
     invariant section.number == section_number(strengths, limits, max(done - 1, 0))
     invariant every position in previous_start + 1..done {

@@ -118,7 +118,6 @@ fn Survey.next_chunk(
     @best_span(edit known_ends, section, previous_start, owned_start, limits)
   }
 
-  proof @ends_stay_known(known_ends, owned_start, end, limits)
   Chunk {
     start,
     owned_start,

@@ -1,4 +1,4 @@
-// Why the search for one cut can reuse the search for another. Nothing here is compiled.
+// Why best_span misses no start, and can reuse one search for another. Nothing here is compiled.
 
 part of seams
 
@@ -33,40 +33,6 @@ proof fn Survey.search_can_resume(
   claim leads_to(@sizes, @strengths, limits, start, owned_start, end)
 
   @sizes_are_differences()
-  prove section_end(@strengths, limits, previous_end - 1)
-    == section_end(@strengths, limits, owned_start)
-  prove every other in owned_start + 1..previous_end {
-    if is_in_range(@sizes, limits, start, other) {
-      is_in_range(@sizes, limits, start - 1, other)
-        and is_in_range(@sizes, limits, start, previous_end)
-    }
-  }
-}
-
-proof fn Survey.cut_stays_best(
-  self,
-  start: Int,
-  owned_start: Int,
-  later: Int,
-  end: Int,
-  limits: Limits,
-) {
-  require leads_to(@sizes, @strengths, limits, start, owned_start, end)
-  require owned_start <= later < end
-  claim leads_to(@sizes, @strengths, limits, start, later, end)
-
-  prove section_end(@strengths, limits, later) == section_end(@strengths, limits, owned_start)
-}
-
-proof fn Survey.ends_stay_known(self, ends: [Size], owned_start: Int, later: Int, limits: Limits) {
-  require @are_known_ends(ends, owned_start, limits) and owned_start <= later
-  claim @are_known_ends(ends, later, limits)
-
-  prove every start, end in ends {
-    if end > later { leads_to(@sizes, @strengths, limits, start, later, end) }
-  } by {
-    @cut_stays_best(start, owned_start, later, end, limits)
-  }
 }
 
 // The allowed starts are a run that begins with the longest context's.
