@@ -37,21 +37,64 @@ IT RAINED ALL DAY. WE READ, WE SLEPT AND THEN, AT LAST, THE SUN CAME OUT.
 ```
 demo/main.stet is a longer example, with paragraphs, sizes in bytes, and work that needs its context.
 
+## Natural starts, and breaks
+Two optional settings work alone or together. A least overlap, `min_overlap`, lets a chunk shorten
+its context to end or begin at a stronger boundary. A `break_strength` makes each new chapter begin
+a fresh chunk.
+
+```stet
+import local/seams { Limits }
+
+fn rate(before: Str, after: Str) -> Int {
+  if after == "Chapter" { 2 } else if before.ends_with(".") { 1 } else { 0 }
+}
+
+fn main() {
+  text = "Chapter 1. It rained all day. We read. At last the sun came out. Chapter 2. We left."
+  words = text.words().list()
+
+  // Repeat 1 to 4 words, and begin a fresh chunk at each boundary that's rated 2 or higher.
+  limits = Limits(9, overlap: 4).with_min_overlap(1).with_break_strength(2)
+  for chunk in seams.split(words, limits, _ => 1, rate).chunks {
+    context = chunk.repeated(words).join(" ")
+    Console.print("{chunk.section}: [{context}] {chunk.owned(words).join(" ")}")
+  }
+}
+```
+```text
+0: [] Chapter 1. It rained all day. We read.
+0: [We read.] At last the sun came out.
+1: [] Chapter 2. We left.
+```
+Without them, the second chunk would be `[all day. We read.] At last the sun came`.
+
 ## Calls
 | Call | What it does |
 |-|-|
 | `Limits(max_size, overlap: 0, min_size: …)` | Sets the allowed size range, which counts the overlap. `min_size` defaults to halfway from `overlap` to `max_size`. Fails unless `0 <= overlap < max_size` and `0 <= min_size <= max_size`. |
+| `limits.with_min_overlap(size)` | Returns the limits with a least overlap. Fails with `WrongMinOverlap` unless `0 <= size <= overlap`. |
+| `limits.with_break_strength(strength)` | Returns the limits with a break strength, which may be any rating. |
 | `split(items, limits, size_of, rate)` | Returns a Plan. `rate` gets the items on either side of a boundary. Fails if a size is negative. |
 | `split_measured(sizes, strengths, limits)` | The same, from two lists of Ints. `strengths[i]` rates the boundary after item `i`, so there's one fewer of them, or it fails. Use it if measuring can fail, or a rating needs more than two items. |
-| `plan.chunks` | The chunks, in order. Each has the positions `start`, `owned_start` and `end` (exclusive), a `size` and `is_oversized`. |
+| `plan.chunks` | The chunks, in order. Each has the positions `start`, `owned_start` and `end` (exclusive), a `size`, `is_oversized` and the number of its `section`, from 0. |
 | `chunk.items(list)`, `.repeated(list)`, `.owned(list)` | The chunk's items in the list that was cut: all of them, the context, or the rest. Panics if the list is too short to hold the chunk. |
 | `plan.reassemble(results)` | Takes a list for each chunk, in the chunks' order, with a result for each of its items, repeats included. Returns one result for each item. Fails if any count is wrong. |
 
 A chunk's size is the sum of its items' sizes, in any unit, so count a separator in its item's size.
-Splitting takes linear time and memory, whatever the sizes and limits are: 0.1 to 0.4 s for five
-million items. Your own work also grows with the repeats, and `overlap` limits only their total
-size, so a chunk may repeat any number of items of size 0. Keep `min_size` well above `overlap`, or
-chunk after chunk may repeat its whole context to own one new item.
+
+## How time grows
+Without a `min_overlap`, splitting takes linear time, whatever the sizes and limits are, and however
+many breaks there are: 0.1 to 0.4 s for five million items. Memory is linear with any settings.
+
+With a `min_overlap`, each chunk tries every allowed start, so time grows with the number of items
+plus the number that the chunks could repeat, added up over all the chunks. With an overlap of a
+fifth and the default `min_size`, five million items take about 0.2 s, whether a chunk holds ten
+items or a million.
+
+Your own work also grows with the repeats, and `overlap` limits only their total size, so a chunk
+may repeat any number of items of size 0. Keep `min_size` well above `overlap`, or chunk after chunk
+may repeat its whole context to own one new item. That can make your work quadratic, and with a
+`min_overlap`, the splitting too.
 
 ## How it cuts
 1. A chunk begins by repeating as many of the previous chunk's last items as fit in `overlap`, and
@@ -64,18 +107,37 @@ chunk after chunk may repeat its whole context to own one new item.
 5. An item that's larger than `max_size` gets a chunk to itself, with no context, and with
    `is_oversized` set. **Check that flag** if whatever reads your chunks has a hard limit.
 
+With a `min_overlap`:
+1. Rule 1 gives the longest context, which never reaches back past the previous chunk's start. A
+   chunk may have that one, whatever its size, or any with fewer items whose size is at least
+   `min_overlap`. So at 0 it may repeat nothing.
+2. Each of those starts leads to one cut, by rules 2 to 5. The start whose cut is strongest wins,
+   even if its chunk is under `min_size` and another's isn't. Among ties, the start that lies at the
+   strongest boundary wins, and then the earliest. The list's beginning and end outrank any rating.
+
+With a `break_strength`, each boundary that's rated that or higher is a break, and the breaks divide
+the list into sections. Each is cut exactly as if it were a list of its own, so its first chunk
+repeats nothing, and its last may be under `min_size`. There's still one plan, and positions count
+from the start of the whole list. With no breaks, every chunk is in section 0.
+
 ## What's proved
-For every input to `split_measured`, in the terms of rules.stet:
+For every input to `split_measured`, with any settings, in the terms of rules.stet:
 - Every item is owned by exactly one chunk, and the chunks are in order.
 - No chunk exceeds `max_size`, counting its overlap, unless it's a single oversized item. Such a
   chunk is flagged, and no other is.
 - A cut is in its allowed range if any boundary is, and never passes over a stronger one there. The
-  other rules under "How it cuts" hold too.
+  range counts from the chunk's own start.
+- With a `min_overlap`, a chunk's start is an allowed one, and no other would give it a stronger cut,
+  or an equally strong cut and a stronger start. Of those that tie, it's the earliest.
+- No chunk, counting its context, has items from both sides of a break, and its `section` is the
+  number of breaks before it.
+- The other numbered rules under "How it cuts" hold too, within each section.
 - It always finishes and never panics. It fails exactly when the number of strengths is wrong, and
   gives both numbers, or else when a size is negative, and names the first such item and its size.
 
 `Limits` accepts just the values given above. Its failure names the first limit that's wrong, in the
-order `max_size`, `overlap`, `min_size`, with the value that you gave.
+order `max_size`, `overlap`, `min_size`, with the value that you gave. `with_min_overlap` too accepts
+just its range, and its failure has your value. Each `with_` call changes only its own setting.
 
 The other calls are generic, and **their proofs stop at the types and functions that this folder
 uses,** such as the lists of Ints in proved.stet:
@@ -100,10 +162,12 @@ the same number of items, so put them back in order if you work on chunks in par
 - That panic, for each of the three calls.
 - That `split` measures each item once, and rates each boundary once.
 - That items and results may be borrowed, or of a type that can't be copied.
+- That a section gets the very chunks that it would if it were copied out and cut alone. The proofs
+  state the rules in the whole list's positions, and don't compare the two.
 - The wording of the failures.
-- Linear time. test/large.stet cuts lists of five million items in 21 shapes, with equal, zero, mixed
-  and oversized sizes, and reassembles five of them. It fails if one takes 30 s of CPU time, which
-  catches quadratic work but not a small slowdown. Memory is only measured by hand: that script
-  peaks at about 0.6 GB.
+- How time grows. test/large.stet cuts lists of five million items in 35 shapes, with equal, zero,
+  mixed and oversized sizes, with and without the two settings, and reassembles six of them. It fails
+  if one takes 30 s of CPU time, which catches quadratic work but not a small slowdown. Memory is
+  only measured by hand: that script peaks at about 0.6 GB.
 
 The tests also compare the cuts with those of a slow, plain version (tests/model.tests).
