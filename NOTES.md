@@ -5,6 +5,7 @@
   use neither `min_overlap` nor `break_strength` should build as they did before those were added.
   But a chunk needs a field to tell its section, the limits hold the two settings, and Stet refuses
   a pattern that leaves out any field, even a private one. Such a pattern needs `..` at its end.
+  Likewise, a claim of yours about every value of Limits now covers the two settings.
 
 ## Rules that must always hold
 These hold with any settings.

@@ -100,17 +100,10 @@ pub spec fn can_repeat(sizes: [Int], limits: Limits, start: Int, owned_start: In
     and size_between(sizes, start, owned_start + 1) <= limits.max_size
 }
 
-// A chunk repeats only what it may, and couldn't repeat one more item of its section.
-pub spec fn is_full_context(
-  sizes: [Int],
-  strengths: [Int],
-  limits: Limits,
-  start: Int,
-  owned_start: Int,
-) -> Bool {
+// A chunk repeats only what it may, and couldn't repeat one more item.
+pub spec fn is_full_context(sizes: [Int], limits: Limits, start: Int, owned_start: Int) -> Bool {
   (start == owned_start or can_repeat(sizes, limits, start, owned_start))
-    and (is_break(strengths, limits, start)
-      or not can_repeat(sizes, limits, start - 1, owned_start))
+    and not can_repeat(sizes, limits, start - 1, owned_start)
 }
 
 // A chunk repeats as much as it may without starting before `earliest`.
@@ -220,7 +213,8 @@ pub spec fn follows_rules(plan: Plan, sizes: [Int], strengths: [Int], limits: Li
         sizes, strengths, limits, earliest, chunk.start, chunk.owned_start, chunk.end,
       )
       and (limits.min_overlap is not none
-        or is_full_context(sizes, strengths, limits, chunk.start, chunk.owned_start))
+        or is_break(strengths, limits, chunk.start)
+        or is_full_context(sizes, limits, chunk.start, chunk.owned_start))
   }
 }
 

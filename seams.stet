@@ -110,7 +110,8 @@ fn make_plan(sizes: [Int], strengths: [Int], limits: Limits) -> Plan fails Negat
 
     invariant every chunk in chunks {
       limits.min_overlap is not none
-        or is_full_context(sizes, strengths, limits, chunk.start, chunk.owned_start)
+        or is_break(strengths, limits, chunk.start)
+        or is_full_context(sizes, limits, chunk.start, chunk.owned_start)
     }
 
     invariant every at, chunk in chunks {
