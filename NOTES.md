@@ -1,11 +1,13 @@
 # Notes
 
 ## Open questions about the spec
-- **Does a program of yours list every field of a Chunk or of Limits in a pattern?** Programs that
-  use neither `min_overlap` nor `break_strength` should build as they did before those were added.
-  But a chunk needs a field to tell its section, the limits hold the two settings, and Stet refuses
-  a pattern that leaves out any field, even a private one. Such a pattern needs `..` at its end.
-  Likewise, a claim of yours about every value of Limits now covers the two settings.
+- **Should a tiny last chunk stay when the chunk before has no room for it?** The least tail drops
+  such a chunk, but the items that the two own may be over the limit even with no context at all.
+  Rule 2 outranks it, so both chunks stay as they were cut. Seven items of size 1, with limit 6,
+  overlap 2 and least tail 2, still give (0,0,6) (4,6,7).
+- **Should a tiny section keep its only chunk?** The least tail spares only the list's first chunk,
+  but the chunk before any other section's first is across a break. Rule 6 outranks it, so no
+  section's first chunk is dropped.
 
 ## Rules that must always hold
 These hold with any settings.
@@ -20,6 +22,8 @@ These hold with any settings.
 6. No chunk, counting its context, has items from both sides of a break.
 7. With a least overlap, no other allowed start would give a chunk a stronger cut, or an equally
    strong cut and a stronger start.
+8. The least tail changes no chunk but one that's dropped and the one that takes its items.
+9. A chunk that takes items gives up no more context than it needs to.
 
 ## Other rules
 - An item may have a size of 0. With an overlap of 0, not even such an item is repeated.
