@@ -10,10 +10,12 @@ pub type Limits {
   pub readonly min_size: Int,
   pub readonly min_overlap: Int? = none,
   pub readonly break_strength: Int? = none,
+  pub readonly min_tail: Int = 0,
 }
   where 0 <= overlap < max_size
     and 0 <= min_size <= max_size
     and 0 <= (min_overlap else 0) <= overlap
+    and 0 <= min_tail <= max_size
 
 pub type LimitsError = max_size(Int) | overlap(Int) | min_size(Int)
 
@@ -34,6 +36,12 @@ WrongMinOverlap is Shown {
   fn text(self) -> Text { "min_overlap is {@given}, but has to be from 0 to overlap" }
 }
 
+pub data WrongMinTail { given: Int }
+
+WrongMinTail is Shown {
+  fn text(self) -> Text { "min_tail is {@given}, but has to be from 0 to max_size" }
+}
+
 // By default min_size is halfway from overlap to max_size, so that repeated items alone never make
 // a chunk large enough to cut.
 pub fn Limits.new(max_size: Int, overlap: Int = 0, min_size: Int? = none) -> Limits
@@ -45,6 +53,7 @@ pub fn Limits.new(max_size: Int, overlap: Int = 0, min_size: Int? = none) -> Lim
   }
 
   claim if succeeds { result.min_overlap is none and result.break_strength is none }
+  claim if succeeds { result.min_tail == 0 }
 
   // A failure names the first limit that's wrong, with the value that the caller gave for it.
   claim if fails :max_size(given) { given == max_size and max_size < 1 }
@@ -87,4 +96,16 @@ pub fn Limits.with_break_strength(self, strength: Int) -> Limits {
   claim never panics
 
   Limits { ..self, break_strength: strength }
+}
+
+// Returns limits under which a section's last chunk is dropped if it owns less than `min_tail`, so
+// long as the section's chunk before it can make room for those items by giving up context.
+pub fn Limits.with_min_tail(self, min_tail: Int) -> Limits fails WrongMinTail {
+  claim succeeds == (0 <= min_tail <= @max_size)
+  claim if succeeds { result == Limits { ..self, min_tail } }
+  claim if fails WrongMinTail { given } { given == min_tail }
+  claim never panics
+
+  if not (0 <= min_tail <= @max_size) { fail WrongMinTail { given: min_tail } }
+  Limits { ..self, min_tail }
 }

@@ -49,3 +49,18 @@ test "the two settings can be given in either order" {
   expect limits.with_min_overlap(1).with_break_strength(7)
     == limits.with_break_strength(7).with_min_overlap(1)
 }
+
+test "min_tail is from 0 to max_size" {
+  given = each(6, -1)
+  expect Limits(5).with_min_tail(given) fails WrongMinTail { given: named } and named == given
+  expect Limits(5).with_min_tail(5).min_tail == 5
+  expect Limits(5).with_min_tail(0) == Limits(5)
+}
+
+expect "{WrongMinTail { given: 6 }}" == "min_tail is 6, but has to be from 0 to max_size"
+
+test "min_tail can be given before or after the other settings" {
+  limits = Limits(5, overlap: 2)
+  expect limits.with_min_tail(3).with_min_overlap(1).with_break_strength(7)
+    == limits.with_min_overlap(1).with_break_strength(7).with_min_tail(3)
+}
