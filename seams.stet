@@ -6,7 +6,7 @@ pub module
 must not panic
 must terminate
 
-part limits, plan, rules, sections, survey, proofs/cuts
+part limits, plan, rules, sections, survey, tails, proofs/cuts
 
 pub data NegativeSize { item: Size, size: Int }
 pub data WrongStrengthCount { expected: Size, given: Size }
@@ -130,7 +130,12 @@ fn make_plan(sizes: [Int], strengths: [Int], limits: Limits) -> Plan fails Negat
       previous_start = done  // As at the start of the list, there's nothing to repeat.
     }
 
-    chunk = survey.next_chunk(edit known_ends, section, previous_start, done, limits)
+    var chunk = survey.next_chunk(edit known_ends, section, previous_start, done, limits)
+    if chunks.last() is some(before) and survey.should_fold(section, before, chunk, limits) {
+      chunk = survey.fold(before, chunk, limits)
+      _ = chunks.pop()
+    }
+
     chunks.push(chunk)
     (previous_start, done) = (chunk.start, chunk.end)
   }

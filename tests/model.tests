@@ -11,6 +11,7 @@ data Case {
   min_size: Int,
   min_overlap: Int? = none,
   break_strength: Int? = none,
+  min_tail: Int = 0,
 }
 
 data PlainChunk {
@@ -83,13 +84,29 @@ fn Case.plain_section(self) -> List<PlainChunk> {
   chunks
 }
 
+// Takes the chunks of one section. They stay as they are if no start makes room for the last one.
+fn Case.plain_fold(self, take chunks: List<PlainChunk>) -> List<PlainChunk> {
+  if chunks.size < 2 { return chunks }
+  (before, last) = (chunks[chunks.size - 2], chunks[chunks.size - 1])
+  if @size(last.owned_start, last.end) >= @min_tail { return chunks }
+
+  for start in before.start..=before.owned_start {
+    size = @size(start, last.end)
+    if size <= @max_size {
+      return chunks[..chunks.size - 2] + [PlainChunk { ..before, start, end: last.end, size }]
+    }
+  }
+
+  chunks
+}
+
 // Copies each section into a list of its own, cuts that, and moves its chunks back into place.
 fn Case.plain_chunks(self) -> List<PlainChunk> {
   var chunks = List<PlainChunk>(), start = 0, section = 0
   for end in 1..=@sizes.size {
     if end == @sizes.size or (@break_strength is some(least) and @strengths[end - 1] >= least) {
       alone = Case { ..self, sizes: @sizes[start..end], strengths: @strengths[start..end - 1] }
-      for chunk in alone.plain_section() {
+      for chunk in alone.plain_fold(alone.plain_section()) {
         chunks.push(PlainChunk {
           ..chunk,
           start: start + chunk.start,
@@ -107,7 +124,7 @@ fn Case.plain_chunks(self) -> List<PlainChunk> {
 }
 
 fn Case.real_chunks(self) -> List<PlainChunk> {
-  var limits = Limits(@max_size, @overlap, @min_size)
+  var limits = Limits(@max_size, @overlap, @min_size).with_min_tail(@min_tail)
   if @min_overlap is some(least) { limits = limits.with_min_overlap(least) }
   if @break_strength is some(strength) { limits = limits.with_break_strength(strength) }
   plan = seams.split_measured(@sizes, @strengths, limits)
@@ -146,6 +163,30 @@ test "every small case is cut as the plain version cuts it" {
   }
 }
 
+// Only a section of three chunks or more can fold, so these lists are longer than those above.
+test "every small case is folded as the plain version folds it" {
+  break_strength: Int? = each(none, 1)
+  min_overlap: Int? = each(none, 1)
+  for sizes in 0..243 {
+    for strengths in 0..16 {
+      for overlap in 1..3 {
+        for min_tail in 1..=3 {
+          Case {
+            sizes: digits(sizes, base: 3, count: 5),
+            strengths: digits(strengths, base: 2, count: 4),
+            max_size: 3,
+            overlap,
+            min_size: 2,
+            min_overlap,
+            break_strength,
+            min_tail,
+          }.compare()
+        }
+      }
+    }
+  }
+}
+
 fn digits(number: Int, base: Int, count: Size) -> List<Int> {
   List.filled_by(count, place => number / base.pow(place) % base)
 }
@@ -166,8 +207,10 @@ test "longer lists are cut as the plain version cuts them" (seed: u64) {
 
   min_overlap = rng.below(case.overlap + 1)
   break_strength = strength_count - 4 - rng.below(3)
-  case.compare()
-  Case { ..case, min_overlap }.compare()
-  Case { ..case, break_strength }.compare()
-  Case { ..case, min_overlap, break_strength }.compare()
+  for min_tail in [0, 1 + rng.below(max_size)] {
+    Case { ..case, min_tail }.compare()
+    Case { ..case, min_tail, min_overlap }.compare()
+    Case { ..case, min_tail, break_strength }.compare()
+    Case { ..case, min_tail, min_overlap, break_strength }.compare()
+  }
 }
