@@ -167,6 +167,22 @@ fn check_min_overlap() {
   )
 }
 
+fn check_min_tail() {
+  // Each sentence's chunks would own 10, 8 and 2 items, and the last two become one.
+  narrow = Limits(10, overlap: 2).with_break_strength(1).with_min_tail(3)
+  check_reassembly(check_cuts("min_tail, sentence breaks", narrow, _ => 1, sentences, 500_000))
+  _ = check_cuts("min_tail and min_overlap", narrow.with_min_overlap(2), _ => 1, sentences, 500_000)
+  _ = check_cuts("min_tail, all breaks", narrow, _ => 1, _ => 1, item_count)
+
+  // In each of five sections, a chunk gives up 100,000 repeated items.
+  wide = Limits(500_000, overlap: 100_000).with_break_strength(1).with_min_tail(500_000)
+  _ = check_cuts("min_tail, long sections", wide, _ => 1, at => full_every_millionth(at + 1), 10)
+
+  // Every chunk but the first is tiny, and only the last is dropped.
+  all_context = Limits(1_000_000, overlap: 999_999).with_min_tail(1_000_000)
+  _ = check_cuts("min_tail, all context", all_context, _ => 1, level, 4_000_000)
+}
+
 fn main() {
   check_equal_sizes()
   check_empty_items()
@@ -174,4 +190,5 @@ fn main() {
   check_oversized_items()
   check_breaks()
   check_min_overlap()
+  check_min_tail()
 }
