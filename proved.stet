@@ -84,7 +84,8 @@ pub proof fn chapters_are_never_mixed(
 }
 
 // A reader gets less context than min_overlap only if one more item can't be had: it's across a
-// break, it wasn't in the chunk before, or it doesn't fit.
+// break, it wasn't in the chunk before, or it doesn't fit. With a min_tail, it has to fit beside
+// all that a section's last chunk owns.
 pub proof fn context_is_never_starved(sizes: [Int], strengths: [Int], limits: Limits, at: Size) {
   claim if seams.split_measured(sizes, strengths, limits) returns plan
       and 0 < at < plan.chunks.size {
@@ -94,6 +95,10 @@ pub proof fn context_is_never_starved(sizes: [Int], strengths: [Int], limits: Li
       or (limits.break_strength is some(chapter) and strengths[chunk.start - 1] >= chapter)
       or sizes[chunk.start - 1..chunk.owned_start].sum() > limits.overlap
       or sizes[chunk.start - 1..chunk.owned_start + 1].sum() > limits.max_size
+      or (limits.min_tail > 0
+        and (chunk.end == sizes.size
+          or (limits.break_strength is some(chapter) and strengths[chunk.end - 1] >= chapter))
+        and sizes[chunk.start - 1..chunk.end].sum() > limits.max_size)
   }
 }
 

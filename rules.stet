@@ -169,6 +169,26 @@ pub spec fn is_preferred(
   start < other_start
 }
 
+// No allowed start, with the cut that it leads to, is preferred to `start` and `end`.
+pub spec fn is_unbeaten(
+  sizes: [Int],
+  strengths: [Int],
+  limits: Limits,
+  earliest: Int,
+  start: Int,
+  owned_start: Int,
+  end: Int,
+) -> Bool {
+  every other in earliest..=owned_start {
+    every other_end in owned_start + 1..=sizes.size {
+      if is_allowed_start(sizes, limits, earliest, other, owned_start)
+          and leads_to(sizes, strengths, limits, other, owned_start, other_end) {
+        not is_preferred(strengths, other, other_end, start, end)
+      }
+    }
+  }
+}
+
 // `start` is allowed, and no other allowed start, with the cut that it leads to, is preferred.
 pub spec fn is_best_start(
   sizes: [Int],
@@ -180,14 +200,7 @@ pub spec fn is_best_start(
   end: Int,
 ) -> Bool {
   is_allowed_start(sizes, limits, earliest, start, owned_start)
-    and every other in earliest..=owned_start {
-      every other_end in owned_start + 1..=sizes.size {
-        if is_allowed_start(sizes, limits, earliest, other, owned_start)
-            and leads_to(sizes, strengths, limits, other, owned_start, other_end) {
-          not is_preferred(strengths, other, other_end, start, end)
-        }
-      }
-    }
+    and is_unbeaten(sizes, strengths, limits, earliest, start, owned_start, end)
 }
 
 // How far back the context of `chunks[at]` may reach: to the start of the chunk before it, unless
@@ -203,18 +216,82 @@ pub spec fn earliest_start(chunks: [Chunk], at: Int, strengths: [Int], limits: L
   }
 }
 
+// The chunk is as it was cut, before any tail is folded.
+pub spec fn is_as_cut(
+  chunk: Chunk,
+  sizes: [Int],
+  strengths: [Int],
+  limits: Limits,
+  earliest: Int,
+) -> Bool {
+  keeps_limit(chunk, sizes, limits)
+    and keeps_to_section(chunk, strengths, limits)
+    and is_best_end(sizes, strengths, limits, chunk.start, chunk.owned_start, chunk.end)
+    and is_best_start(sizes, strengths, limits, earliest, chunk.start, chunk.owned_start, chunk.end)
+    and (limits.min_overlap is not none
+      or is_break(strengths, limits, chunk.start)
+      or is_full_context(sizes, limits, chunk.start, chunk.owned_start))
+}
+
+// `tail` follows `before`, ends its section and owns less than min_tail, and all that the two own
+// fits in one chunk.
+pub spec fn is_foldable(
+  before: Chunk,
+  tail: Chunk,
+  sizes: [Int],
+  strengths: [Int],
+  limits: Limits,
+) -> Bool {
+  before.end == tail.owned_start
+    and tail.end <= sizes.size == strengths.size + 1
+    and tail.end == section_end(strengths, limits, before.owned_start)
+    and 0 <= size_between(sizes, tail.owned_start, tail.end) < limits.min_tail
+    and size_between(sizes, before.owned_start, tail.end) <= limits.max_size
+}
+
+// The chunk owns what `before` and `tail` did. It has given up some of the context of `before`, and
+// has no room for one more item of it.
+pub spec fn is_fold_of(
+  chunk: Chunk,
+  before: Chunk,
+  tail: Chunk,
+  sizes: [Int],
+  limits: Limits,
+) -> Bool {
+  chunk.owned_start == before.owned_start
+    and chunk.end == tail.end <= sizes.size
+    and chunk.start > before.start
+    and size_between(sizes, chunk.start - 1, chunk.end) > limits.max_size
+}
+
+// The chunk stands in for two that were cut in its place, and that had to be folded.
+pub spec fn took_tail(
+  chunk: Chunk,
+  sizes: [Int],
+  strengths: [Int],
+  limits: Limits,
+  earliest: Int,
+) -> Bool {
+  any before: Chunk {
+    any tail: Chunk {
+      is_as_cut(before, sizes, strengths, limits, earliest)
+        and is_as_cut(tail, sizes, strengths, limits, before.start)
+        and is_foldable(before, tail, sizes, strengths, limits)
+        and is_fold_of(chunk, before, tail, sizes, limits)
+    }
+  }
+}
+
 pub spec fn follows_rules(plan: Plan, sizes: [Int], strengths: [Int], limits: Limits) -> Bool {
   plan.item_count == sizes.size and every at, chunk in plan.chunks {
     earliest = earliest_start(plan.chunks, at, strengths, limits)
     keeps_limit(chunk, sizes, limits)
       and keeps_to_section(chunk, strengths, limits)
       and is_best_end(sizes, strengths, limits, chunk.start, chunk.owned_start, chunk.end)
-      and is_best_start(
-        sizes, strengths, limits, earliest, chunk.start, chunk.owned_start, chunk.end,
-      )
-      and (limits.min_overlap is not none
-        or is_break(strengths, limits, chunk.start)
-        or is_full_context(sizes, limits, chunk.start, chunk.owned_start))
+      and is_unbeaten(sizes, strengths, limits, earliest, chunk.start, chunk.owned_start, chunk.end)
+      and (took_tail(chunk, sizes, strengths, limits, earliest)
+        or (is_as_cut(chunk, sizes, strengths, limits, earliest)
+          and (at == 0 or not is_foldable(plan.chunks[at - 1], chunk, sizes, strengths, limits))))
   }
 }
 

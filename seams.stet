@@ -6,7 +6,7 @@ pub module
 must not panic
 must terminate
 
-part limits, plan, rules, sections, survey, tails, proofs/cuts
+part limits, plan, rules, sections, survey, tails, proofs/cuts, proofs/folds
 
 pub data NegativeSize { item: Size, size: Int }
 pub data WrongStrengthCount { expected: Size, given: Size }
@@ -108,19 +108,31 @@ fn make_plan(sizes: [Int], strengths: [Int], limits: Limits) -> Plan fails Negat
       is_best_end(sizes, strengths, limits, chunk.start, chunk.owned_start, chunk.end)
     }
 
-    invariant every chunk in chunks {
-      limits.min_overlap is not none
-        or is_break(strengths, limits, chunk.start)
-        or is_full_context(sizes, limits, chunk.start, chunk.owned_start)
+    invariant every at, chunk in chunks {
+      earliest = earliest_start(chunks, at, strengths, limits)
+      is_unbeaten(sizes, strengths, limits, earliest, chunk.start, chunk.owned_start, chunk.end)
     }
 
     invariant every at, chunk in chunks {
       earliest = earliest_start(chunks, at, strengths, limits)
-      is_best_start(sizes, strengths, limits, earliest, chunk.start, chunk.owned_start, chunk.end)
+      took_tail(chunk, sizes, strengths, limits, earliest)
+        or (is_as_cut(chunk, sizes, strengths, limits, earliest)
+          and (at == 0 or not is_foldable(chunks[at - 1], chunk, sizes, strengths, limits)))
     }
+
+    invariant chunks.is_empty()
+      or done == section.end
+      or is_as_cut(
+        chunks[chunks.size - 1],
+        sizes,
+        strengths,
+        limits,
+        earliest_start(chunks, chunks.size - 1, strengths, limits),
+      )
 
     // Unless the previous chunk's context was cut short, no context could reach back past it.
     invariant limits.min_overlap is not none
+      or done == section.end
       or is_break(strengths, limits, previous_start)
       or not can_repeat(sizes, limits, previous_start - 1, done)
     decreases sizes.size - done
@@ -132,7 +144,10 @@ fn make_plan(sizes: [Int], strengths: [Int], limits: Limits) -> Plan fails Negat
 
     var chunk = survey.next_chunk(edit known_ends, section, previous_start, done, limits)
     if chunks.last() is some(before) and survey.should_fold(section, before, chunk, limits) {
+      spec earliest = earliest_start(chunks, chunks.size - 1, strengths, limits)
+      spec tail = chunk
       chunk = survey.fold(before, chunk, limits)
+      proof survey.fold_keeps_rules(chunk, before, tail, earliest, limits)
       _ = chunks.pop()
     }
 

@@ -7,6 +7,10 @@ part of seams
 // context.
 fn Survey.should_fold(self, section: Section, before: Chunk, tail: Chunk, limits: Limits) -> Bool {
   proved require before.end == tail.owned_start and tail.end <= @sizes.size
+  proved require section.end == section_end(@strengths, limits, tail.owned_start)
+  proved require keeps_to_section(before, @strengths, limits)
+  proved require keeps_to_section(tail, @strengths, limits)
+  claim result == is_foldable(before, tail, @sizes, @strengths, limits)
 
   tail.end == section.end
     and before.section == tail.section
@@ -18,6 +22,10 @@ fn Survey.should_fold(self, section: Section, before: Chunk, tail: Chunk, limits
 fn Survey.fold(self, before: Chunk, tail: Chunk, limits: Limits) -> Chunk {
   proved require before.end == tail.owned_start and tail.end <= @sizes.size
   proved require size_between(@sizes, before.owned_start, tail.end) <= limits.max_size
+  proved require not before.is_oversized
+  claim keeps_limit(result, @sizes, limits) and result.section == before.section
+  claim result.owned_start == before.owned_start and result.end == tail.end
+  claim result.start == before.start or is_fold_of(result, before, tail, @sizes, limits)
 
   var start = before.start
   while @size(start, tail.end) > limits.max_size {
