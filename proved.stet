@@ -1,4 +1,7 @@
 // Laws about several calls. This file is only here for its proofs, and users can't import it.
+
+part proofs/plans
+
 import ./seams { Chunk, Limits, Plan }
 
 // Passing each chunk's items through unchanged, and reassembling them, gives the list back.
@@ -99,6 +102,44 @@ pub proof fn context_is_never_starved(sizes: [Int], strengths: [Int], limits: Li
         and (chunk.end == sizes.size
           or (limits.break_strength is some(chapter) and strengths[chunk.end - 1] >= chapter))
         and sizes[chunk.start - 1..chunk.end].sum() > limits.max_size)
+  }
+}
+
+// The chunk is cut.chunks[source] with the next one folded in, if that's due, or else unchanged.
+pub spec fn comes_from(
+  chunk: Chunk,
+  cut: Plan,
+  source: Int,
+  sizes: [Int],
+  strengths: [Int],
+  limits: Limits,
+) -> Bool {
+  before = cut.chunks.get(source) else return false
+  if cut.chunks.get(source + 1) is some(tail)
+      and seams.is_foldable(before, tail, sizes, strengths, limits) {
+    seams.is_fold_of(chunk, before, tail, sizes, limits)
+  } else {
+    chunk == before
+  }
+}
+
+// Setting a min_tail changes no chunk but one that's dropped and the one that takes its items,
+// which gives up no more context than it needs to.
+pub proof fn only_tails_change(sizes: [Int], strengths: [Int], plain: Limits, min_tail: Int) {
+  require plain.min_tail == 0
+  claim if plain.with_min_tail(min_tail) returns limits
+      and seams.split_measured(sizes, strengths, plain) returns cut
+      and seams.split_measured(sizes, strengths, limits) returns folded {
+    every chunk in folded.chunks {
+      any source in 0..cut.chunks.size { comes_from(chunk, cut, source, sizes, strengths, limits) }
+    }
+  }
+
+  if plain.with_min_tail(min_tail) returns limits
+      and seams.split_measured(sizes, strengths, plain) returns cut
+      and seams.split_measured(sizes, strengths, limits) returns folded
+      and not sizes.is_empty() {
+    the_rest_agree(cut, folded, sizes, strengths, plain, limits, 0, 0)
   }
 }
 
