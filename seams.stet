@@ -104,6 +104,8 @@ fn make_plan(sizes: [Int], strengths: [Int], limits: Limits) -> Plan fails Negat
 
     invariant every chunk in chunks { keeps_limit(chunk, sizes, limits) }
     invariant every chunk in chunks { keeps_to_section(chunk, strengths, limits) }
+
+    // A fold keeps this true, since a chunk can always end with its section.
     invariant every chunk in chunks {
       is_best_end(sizes, strengths, limits, chunk.start, chunk.owned_start, chunk.end)
     }
@@ -120,6 +122,7 @@ fn make_plan(sizes: [Int], strengths: [Int], limits: Limits) -> Plan fails Negat
           and (at == 0 or not is_foldable(chunks[at - 1], chunk, sizes, strengths, limits)))
     }
 
+    // Only a section's last chunk can have taken a tail.
     invariant chunks.is_empty()
       or done == section.end
       or is_as_cut(

@@ -157,6 +157,8 @@ fn Survey.best_span(
   for start in longest + 1..owned_start + 1 {
     invariant @are_known_ends(known_ends, owned_start, limits)
     invariant leads_to(@sizes, @strengths, limits, start - 1, owned_start, end)
+
+    // The best cut so far is the one that its start leads to.
     invariant leads_to(@sizes, @strengths, limits, best_start, owned_start, best_end)
     invariant longest <= best_start < start
     invariant is_allowed_start(@sizes, limits, previous_start, best_start, owned_start)

@@ -42,17 +42,11 @@ proof fn cut_is_unique(
   require seams.is_as_cut(b, sizes, strengths, limits, earliest)
   claim a == b
 
-  prove a.is_oversized == b.is_oversized
-
   if not a.is_oversized {
-    prove seams.leads_to(sizes, strengths, limits, a.start, a.owned_start, a.end)
-    prove seams.leads_to(sizes, strengths, limits, b.start, b.owned_start, b.end)
     prove not seams.is_preferred(strengths, a.start, a.end, b.start, b.end)
     prove not seams.is_preferred(strengths, b.start, b.end, a.start, a.end)
-    prove a.start == b.start
     prove seams.is_in_range(sizes, limits, a.start, a.end)
       == seams.is_in_range(sizes, limits, a.start, b.end)
-    prove a.end == b.end
   }
 }
 
@@ -126,9 +120,7 @@ proof fn one_chunk_agrees(
     } by {
       cut_ignores_min_tail(before, sizes, strengths, plain, limits, earliest)
       cut_is_unique(before, cut.chunks[source], sizes, strengths, plain, earliest)
-      prove source + 1 < cut.chunks.size
       prove seams.earliest_start(cut.chunks, source + 1, strengths, plain) == before.start
-      prove seams.is_as_cut(cut.chunks[source + 1], sizes, strengths, plain, before.start)
       cut_ignores_min_tail(tail, sizes, strengths, plain, limits, before.start)
       cut_is_unique(tail, cut.chunks[source + 1], sizes, strengths, plain, before.start)
     }
@@ -161,6 +153,4 @@ proof fn the_rest_agree(
     one_chunk_agrees(cut, folded, sizes, strengths, plain, limits, next, at + 1)
     the_rest_agree(cut, folded, sizes, strengths, plain, limits, next, at + 1)
   }
-
-  prove comes_from(folded.chunks[at], cut, source, sizes, strengths, limits)
 }
