@@ -68,12 +68,41 @@ fn main() {
 ```
 Without them, the second chunk would be `[all day. We read.] At last the sun came`.
 
+## Tiny last chunks
+A list or a section often ends in a chunk that's nearly all repeats. With a least tail, `min_tail`,
+a last chunk that owns less than that is folded into the chunk before it, if that one can make room
+by giving up context. It works with or without the other two settings.
+
+```stet
+import local/seams { Limits }
+
+fn rate(before: Str, _after: Str) -> Int {
+  if before.ends_with(".") { 1 } else { 0 }
+}
+
+fn main() {
+  words = "It rained all day. We read and slept. Bliss.".words().list()
+
+  // Fold away a last chunk that owns fewer than 2 words.
+  limits = Limits(6, overlap: 2).with_min_tail(2)
+  for chunk in seams.split(words, limits, _ => 1, rate).chunks {
+    Console.print("[{chunk.repeated(words).join(" ")}] {chunk.owned(words).join(" ")}")
+  }
+}
+```
+```text
+[] It rained all day.
+[day.] We read and slept. Bliss.
+```
+Without it, the last would be two: `[all day.] We read and slept.` and `[and slept.] Bliss.`
+
 ## Calls
 | Call | What it does |
 |-|-|
 | `Limits(max_size, overlap: 0, min_size: …)` | Sets the allowed size range, which counts the overlap. `min_size` defaults to halfway from `overlap` to `max_size`. Fails unless `0 <= overlap < max_size` and `0 <= min_size <= max_size`. |
 | `limits.with_min_overlap(size)` | Returns the limits with a least overlap. Fails with `WrongMinOverlap` unless `0 <= size <= overlap`. |
 | `limits.with_break_strength(strength)` | Returns the limits with a break strength, which may be any rating. |
+| `limits.with_min_tail(size)` | Returns the limits with a least tail. At 0, the default, nothing is folded. Fails with `WrongMinTail` unless `0 <= size <= max_size`. |
 | `split(items, limits, size_of, rate)` | Returns a Plan. `rate` gets the items on either side of a boundary. Fails if a size is negative. |
 | `split_measured(sizes, strengths, limits)` | The same, from two lists of Ints. `strengths[i]` rates the boundary after item `i`, so there's one fewer of them, or it fails. Use it if measuring can fail, or a rating needs more than two items. |
 | `plan.chunks` | The chunks, in order. Each has the positions `start`, `owned_start` and `end` (exclusive), a `size`, `is_oversized` and the number of its `section`, from 0. |
@@ -85,6 +114,7 @@ A chunk's size is the sum of its items' sizes, in any unit, so count a separator
 ## How time grows
 Without a `min_overlap`, splitting takes linear time, whatever the sizes and limits are, and however
 many breaks there are: 0.1 to 0.4 s for five million items. Memory is linear with any settings.
+A `min_tail` doesn't change how time grows.
 
 With a `min_overlap`, each chunk tries every allowed start, so time grows with the number of items
 plus the number that the chunks could repeat, added up over all the chunks. With an overlap of a
@@ -120,6 +150,16 @@ the list into sections. Each is cut exactly as if it were a list of its own, so 
 repeats nothing, and its last may be under `min_size`. There's still one plan, and positions count
 from the start of the whole list. With no breaks, every chunk is in section 0.
 
+With a `min_tail`, each section is first cut as above, and then:
+1. If the items that its last chunk owns add up to less than `min_tail`, that chunk is dropped, and
+   the chunk before it owns those items too. Repeated items don't count in that sum.
+2. To make room, that chunk gives up repeated items from its front, as few as it can. That may leave
+   it less context than `min_overlap`, or none.
+3. **A tiny last chunk stays** if the two chunks own more than `max_size` between them, or if it's
+   its section's only chunk. A fold never exceeds the limit or crosses a break. So a section of two
+   chunks keeps both, since its first has no context to give up.
+4. A section is folded at most once, however little its new last chunk owns.
+
 ## What's proved
 For every input to `split_measured`, with any settings, in the terms of rules.stet:
 - Every item is owned by exactly one chunk, and the chunks are in order.
@@ -127,17 +167,22 @@ For every input to `split_measured`, with any settings, in the terms of rules.st
   chunk is flagged, and no other is.
 - A cut is in its allowed range if any boundary is, and never passes over a stronger one there. The
   range counts from the chunk's own start.
-- With a `min_overlap`, a chunk's start is an allowed one, and no other would give it a stronger cut,
-  or an equally strong cut and a stronger start. Of those that tie, it's the earliest.
+- With a `min_overlap`, no allowed start would give a chunk a stronger cut, or an equally strong cut
+  and a stronger start. Unless the chunk took a tail, its start is an allowed one, and the earliest
+  of those that tie.
 - No chunk, counting its context, has items from both sides of a break, and its `section` is the
   number of breaks before it.
-- The other numbered rules under "How it cuts" hold too, within each section.
+- With a `min_tail`, the plan has the very chunks that it would without one, except that each tail
+  that's due is folded. The chunk that takes it gives up no more context than it needs to.
+- The other numbered rules under "How it cuts" hold too, within each section. Those for starts and
+  cuts are about the chunks before any fold.
 - It always finishes and never panics. It fails exactly when the number of strengths is wrong, and
   gives both numbers, or else when a size is negative, and names the first such item and its size.
 
 `Limits` accepts just the values given above. Its failure names the first limit that's wrong, in the
-order `max_size`, `overlap`, `min_size`, with the value that you gave. `with_min_overlap` too accepts
-just its range, and its failure has your value. Each `with_` call changes only its own setting.
+order `max_size`, `overlap`, `min_size`, with the value that you gave. `with_min_overlap` and
+`with_min_tail` too accept just their ranges, and their failures have your value. Each `with_` call
+changes only its own setting.
 
 The other calls are generic, and **their proofs stop at the types and functions that this folder
 uses,** such as the lists of Ints in proved.stet:
@@ -165,8 +210,8 @@ the same number of items, so put them back in order if you work on chunks in par
 - That a section gets the very chunks that it would if it were copied out and cut alone. The proofs
   state the rules in the whole list's positions, and don't compare the two.
 - The wording of the failures.
-- How time grows. test/large.stet cuts lists of five million items in 35 shapes, with equal, zero,
-  mixed and oversized sizes, with and without the two settings, and reassembles six of them. It fails
+- How time grows. test/large.stet cuts lists of five million items in 40 shapes, with equal, zero,
+  mixed and oversized sizes, with and without the settings, and reassembles seven of them. It fails
   if one takes 30 s of CPU time, which catches quadratic work but not a small slowdown. Memory is
   only measured by hand: that script peaks at about 0.6 GB.
 
