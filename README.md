@@ -161,37 +161,40 @@ With a `min_tail`, each section is first cut as above, and then:
 4. A section is folded at most once, however little its new last chunk owns.
 
 ## What's proved
-For every input to `split_measured`, with any settings, in the terms of rules.stet:
+For every input to `split_measured`, with any settings (rules.stet has the exact terms):
 - Every item is owned by exactly one chunk, and the chunks are in order.
 - No chunk exceeds `max_size`, counting its overlap, unless it's a single oversized item. Such a
   chunk is flagged, and no other is.
-- A cut is in its allowed range if any boundary is, and never passes over a stronger one there. The
-  range counts from the chunk's own start.
+- A chunk repeats only the end of the chunk before it, and no more than `overlap`.
+- A cut inside a section gives its chunk a size from `min_size` to `max_size` if any cut could, and
+  never passes over a stronger boundary in that range. The last chunk of a section, or of the list,
+  just takes what's left, so it may be under `min_size`.
 - With a `min_overlap`, no allowed start would give a chunk a stronger cut, or an equally strong cut
-  and a stronger start. Unless the chunk took a tail, its start is an allowed one, and the earliest
-  of those that tie.
+  and a stronger start.
 - No chunk, counting its context, has items from both sides of a break, and its `section` is the
   number of breaks before it.
-- With a `min_tail`, the plan has the very chunks that it would without one, except that each tail
-  that's due is folded. The chunk that takes it gives up no more context than it needs to.
+- A section's last chunk is folded exactly when it owns less than `min_tail`, and the chunk before it
+  is in the same section and can make room. That chunk gives up no more context than it needs to.
+  Every other chunk is just as it would be without a `min_tail`.
 - The other numbered rules under "How it cuts" hold too, within each section. Those for starts and
-  cuts are about the chunks before any fold.
-- It always finishes and never panics. It fails exactly when the number of strengths is wrong, and
-  gives both numbers, or else when a size is negative, and names the first such item and its size.
+  cuts describe the chunks before any fold, so a fold may leave less context than `min_overlap`.
+- The call always finishes and never panics. It fails in just two cases. If the number of strengths
+  is wrong, it gives both numbers. Otherwise, if a size is negative, it names the first such item and
+  its size.
 
 `Limits` accepts just the values given above. Its failure names the first limit that's wrong, in the
 order `max_size`, `overlap`, `min_size`, with the value that you gave. `with_min_overlap` and
 `with_min_tail` too accept just their ranges, and their failures have your value. Each `with_` call
 changes only its own setting.
 
-The other calls are generic, and **their proofs stop at the types and functions that this folder
-uses,** such as the lists of Ints in proved.stet:
+The other calls take your own types and functions, but **they're proved only for a few sample ones,**
+such as the lists of Ints in proved.stet:
 - `split` cuts by the same rules, from each item's size and the rating of each pair of neighbors. It
-  fails exactly when a size is negative, and names the first. That it always finishes and never
-  panics is proved for the one pair of functions in proved.stet, which can return any Int.
+  fails exactly when a size is negative, and names the first. With the `size_of` and `rate` in
+  proved.stet, which can return any Int, it always finishes and never panics.
 - `chunk.items`, `chunk.repeated` and `chunk.owned` return just the items at the chunk's positions,
   and don't panic if the list reaches the chunk's end. The owned items of all the chunks make up the
-  list, and the repeated ones are the end of the chunk before.
+  list that was cut.
 - `reassemble` returns each item's result from the chunk that owns it, always finishes and never
   panics. It fails exactly when the number of lists is wrong, or else a chunk's number of results.
   It gives both numbers, and in the second case names the first such chunk.
