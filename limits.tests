@@ -64,3 +64,10 @@ test "min_tail can be given before or after the other settings" {
   expect limits.with_min_tail(3).with_min_overlap(1).with_break_strength(7)
     == limits.with_min_overlap(1).with_break_strength(7).with_min_tail(3)
 }
+
+test "a setting that's given twice keeps its later value" {
+  limits = Limits(6, overlap: 2)
+  earlier = limits.with_min_overlap(2).with_break_strength(1).with_min_tail(2)
+  expect earlier.with_min_overlap(0).with_break_strength(9).with_min_tail(0)
+    == limits.with_min_overlap(0).with_break_strength(9)
+}

@@ -23,6 +23,14 @@ test "a chunk can be read from any list that reaches its end" {
   expect View.all.map(view => view.read(chunks[1], letters)) == ["cde", "c", "de"]
 }
 
+test "a plan knows how many items were cut, and reads no more from a list that has grown" {
+  words = "a b c d e f g h i".words().list()
+  plan = split(words[..8], Limits(4, overlap: 1), _ => 1, (_, _) => 0)
+  expect plan.item_count == 8
+  expect plan.chunks.map(chunk => chunk.items(words).join(" ")) == ["a b c d", "d e f g", "g h"]
+  expect split_measured([], [], Limits(4)).item_count == 0
+}
+
 test "a list that's too short for the chunk panics, even if it holds the repeated items" {
   view = each(View.all)
   size = each(0..5)

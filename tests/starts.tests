@@ -48,6 +48,15 @@ test "the longest context is allowed even under min_overlap, and an oversized it
     == [false, false, true, false]
 }
 
+test "even with a min_overlap, there's no context after an item that's larger than the overlap" {
+  expect spans([3; 6], [0; 5], Limits(10, overlap: 2).with_min_overlap(2)) == [(0, 0, 3), (3, 3, 6)]
+}
+
+test "under falling ratings, each chunk owns one item until some start lets it take the rest" {
+  limits = Limits(4, overlap: 2, min_size: 0).with_min_overlap(0)
+  expect spans([1; 7], [6, 5, 4, 3, 2, 1], limits) == [(0, 0, 1), (0, 1, 2), (0, 2, 3), (3, 3, 7)]
+}
+
 test "a context doesn't reach back past the start of a chunk that shortened its own" {
   limits = Limits(5, overlap: 4, min_size: 0).with_min_overlap(0)
   expect spans([5, 1, 1, 1, 9], [0, 5, 2, 1], limits)

@@ -58,6 +58,31 @@ test "a section is folded only once, however little its new last chunk owns" {
   expect spans([1; 8], [0; 7], limits.with_min_tail(5)) == [(0, 0, 5), (1, 5, 6), (3, 6, 8)]
 }
 
+test "a tiny chunk stays if it isn't its section's last" {
+  expect spans([1, 1, 1, 1, 1, 1, 1, 6], [0; 7], Limits(6, overlap: 2).with_min_tail(2))
+    == [(0, 0, 6), (4, 6, 7), (7, 7, 8)]
+}
+
+test "an oversized item doesn't end a section, so the tiny chunk before it stays" {
+  sizes = List.filled_by(23, at => if at == 11 { 9 } else { 1 })
+  limits = Limits(6, overlap: 2).with_min_tail(2)
+  expect spans(sizes, [0; 22], limits)
+    == [(0, 0, 6), (4, 6, 10), (8, 10, 11), (11, 11, 12), (12, 12, 18), (17, 18, 23)]
+  expect sections(sizes, [0; 22], limits) == [0; 6]
+  expect plan_of(sizes, [0; 22], limits).chunks.map(chunk => chunk.is_oversized)
+    == [false, false, false, true, false, false]
+}
+
+test "min_tail works together with min_overlap and break_strength" {
+  strengths = [0, 0, 0, 1, 0, 2, 0, 0, 0, 0, 0, 9, 0, 0, 0, 0, 0, 0]
+  limits = Limits(6, overlap: 3, min_size: 4).with_min_overlap(1).with_break_strength(9)
+  expect spans([1; 19], strengths, limits)
+    == [(0, 0, 6), (4, 6, 10), (7, 10, 12), (12, 12, 18), (15, 18, 19)]
+  expect spans([1; 19], strengths, limits.with_min_tail(3))
+    == [(0, 0, 6), (6, 6, 12), (12, 12, 18), (15, 18, 19)]
+  expect sections([1; 19], strengths, limits.with_min_tail(3)) == [0, 0, 1, 1]
+}
+
 test "the list's first chunk is never dropped" {
   limits = Limits(5, overlap: 2).with_min_tail(5)
   expect spans([1], [], limits) == [(0, 0, 1)]
