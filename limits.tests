@@ -44,12 +44,6 @@ test "min_overlap is from 0 to the overlap, and is checked after the other limit
 
 expect "{WrongMinOverlap { given: 3 }}" == "min_overlap is 3, but has to be from 0 to overlap"
 
-test "the two settings can be given in either order" {
-  limits = Limits(5, overlap: 2)
-  expect limits.with_min_overlap(1).with_break_strength(7)
-    == limits.with_break_strength(7).with_min_overlap(1)
-}
-
 test "min_tail is from 0 to max_size" {
   given = each(6, -1)
   expect Limits(5).with_min_tail(given) fails WrongMinTail { given: named } and named == given
@@ -59,10 +53,16 @@ test "min_tail is from 0 to max_size" {
 
 expect "{WrongMinTail { given: 6 }}" == "min_tail is 6, but has to be from 0 to max_size"
 
-test "min_tail can be given before or after the other settings" {
+test "the settings can be given in any order" {
+  min_tail = each(0, 3)
   limits = Limits(5, overlap: 2)
-  expect limits.with_min_tail(3).with_min_overlap(1).with_break_strength(7)
-    == limits.with_min_overlap(1).with_break_strength(7).with_min_tail(3)
+  expected = Limits { ..limits, min_overlap: 1, break_strength: 7, min_tail }
+  expect limits.with_min_overlap(1).with_break_strength(7).with_min_tail(min_tail) == expected
+  expect limits.with_min_overlap(1).with_min_tail(min_tail).with_break_strength(7) == expected
+  expect limits.with_break_strength(7).with_min_overlap(1).with_min_tail(min_tail) == expected
+  expect limits.with_break_strength(7).with_min_tail(min_tail).with_min_overlap(1) == expected
+  expect limits.with_min_tail(min_tail).with_min_overlap(1).with_break_strength(7) == expected
+  expect limits.with_min_tail(min_tail).with_break_strength(7).with_min_overlap(1) == expected
 }
 
 test "a setting that's given twice keeps its later value" {

@@ -1,11 +1,7 @@
-fn ends(sizes: [Int], strengths: [Int], limits: Limits) -> List<Int> {
-  split_measured(sizes, strengths, limits).chunks.map(chunk => Int(chunk.end))
-}
+import ./tests/helpers { plan_of, spans }
 
-// Each chunk's start, owned start and end.
-fn spans(sizes: [Int], strengths: [Int], limits: Limits) -> List<(Int, Int, Int)> {
-  chunks = split_measured(sizes, strengths, limits).chunks
-  chunks.map(chunk => (Int(chunk.start), Int(chunk.owned_start), Int(chunk.end)))
+fn ends(sizes: [Int], strengths: [Int], limits: Limits) -> List<Int> {
+  plan_of(sizes, strengths, limits).chunks.map(chunk => Int(chunk.end))
 }
 
 test "an empty list has no chunks" { expect ends([], [], Limits(5)) == [] }

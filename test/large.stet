@@ -50,6 +50,10 @@ fn sentences(at: Int) -> Int {
   if at % 20 == 19 { 1 } else { 0 }
 }
 
+fn chapters(at: Int) -> Int {
+  if at % 1_000_000 == 999_999 { 1 } else { 0 }
+}
+
 fn check_equal_sizes() {
   // The first chunk owns 1,000 items, and each full one after it owns 900.
   check_reassembly(check_cuts("sentences", Limits(1000, overlap: 100), _ => 1, sentences, 5556))
@@ -176,7 +180,7 @@ fn check_min_tail() {
 
   // In each of five sections, a chunk gives up 100,000 repeated items.
   wide = Limits(500_000, overlap: 100_000).with_break_strength(1).with_min_tail(500_000)
-  _ = check_cuts("min_tail, long sections", wide, _ => 1, at => full_every_millionth(at + 1), 10)
+  _ = check_cuts("min_tail, long sections", wide, _ => 1, chapters, 10)
 
   // Every chunk but the first is tiny, and only the last is dropped.
   all_context = Limits(1_000_000, overlap: 999_999).with_min_tail(1_000_000)

@@ -1,15 +1,12 @@
 import seams { Limits, NegativeSize }
-import ./helpers { plan_of, sections, spans }
+import ./helpers { plan_of, reassembled_owners, sections, spans }
 
 test "each section is cut by itself, and the one plan reassembles them all" {
   strengths = [5, 0, 0, 0, 0, 7, 4]
   limits = Limits(4, overlap: 1, min_size: 3).with_break_strength(5)
   expect spans([1; 8], strengths, limits) == [(0, 0, 1), (1, 1, 5), (4, 5, 6), (6, 6, 8)]
   expect sections([1; 8], strengths, limits) == [0, 1, 1, 2]
-
-  plan = plan_of([1; 8], strengths, limits)
-  results = List.filled_by(4, at => plan.chunks[at].items([1; 8]).map(_ => Int(at)))
-  expect plan.reassemble(results) == [0, 1, 1, 1, 1, 2, 3, 3]
+  expect reassembled_owners([1; 8], strengths, limits) == [0, 1, 1, 1, 1, 2, 3, 3]
 }
 
 test "a break is cut even if the whole list fits, and not even an item of no size crosses it" {

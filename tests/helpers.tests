@@ -31,3 +31,10 @@ pub fn spans(sizes: [Int], strengths: [Int], limits: Limits) -> List<(Int, Int, 
 pub fn sections(sizes: [Int], strengths: [Int], limits: Limits) -> List<Int> {
   plan_of(sizes, strengths, limits).chunks.map(chunk => Int(chunk.section))
 }
+
+// Has each chunk give its own number as the result for all of its items, and reassembles those.
+pub fn reassembled_owners(sizes: [Int], strengths: [Int], limits: Limits) -> List<Int> {
+  plan = plan_of(sizes, strengths, limits)
+  results = List.filled_by(plan.chunks.size, at => plan.chunks[at].items(sizes).map(_ => Int(at)))
+  plan.reassemble(results)
+}

@@ -1,5 +1,5 @@
-// Compares the package with a slow, plain version that's written from SPEC.md and NOTES.md, and
-// that calls none of the package's code.
+// Compares the package with a slow, plain version that's written from the rules in README.md and
+// NOTES.md, and that calls none of the package's code.
 import random
 import seams { Limits }
 

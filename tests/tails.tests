@@ -1,13 +1,10 @@
 import seams { Limits }
-import ./helpers { plan_of, sections, spans }
+import ./helpers { plan_of, reassembled_owners, sections, spans }
 
 test "a tiny last chunk is folded into the one before it, and the plan reassembles" {
   limits = Limits(6, overlap: 2).with_min_tail(2)
   expect spans([1; 11], [0; 10], limits) == [(0, 0, 6), (5, 6, 11)]
-
-  plan = plan_of([1; 11], [0; 10], limits)
-  results = List.filled_by(2, at => plan.chunks[at].items([1; 11]).map(_ => Int(at)))
-  expect plan.reassemble(results) == [0, 0, 0, 0, 0, 0, 1, 1, 1, 1, 1]
+  expect reassembled_owners([1; 11], [0; 10], limits) == [0, 0, 0, 0, 0, 0, 1, 1, 1, 1, 1]
 }
 
 test "a last chunk that owns at least min_tail stays" {
