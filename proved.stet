@@ -105,6 +105,24 @@ pub proof fn context_is_never_starved(sizes: [Int], strengths: [Int], limits: Li
   }
 }
 
+// Without a min_overlap, a chunk that took no tail repeats all that it may, back to its section's
+// start. The rules also stop it at the previous chunk's start, but that never costs it an item: the
+// previous chunk would have repeated that item too.
+pub proof fn context_is_full(plan: Plan, sizes: [Int], strengths: [Int], limits: Limits, at: Size) {
+  require seams.follows_rules(plan, sizes, strengths, limits) and every size in sizes { size >= 0 }
+  require limits.min_overlap is none and at < plan.chunks.size
+
+  spec chunk = plan.chunks[at]
+  spec earliest = seams.earliest_start(plan.chunks, at, strengths, limits)
+  claim seams.took_tail(chunk, sizes, strengths, limits, earliest)
+    or seams.is_break(strengths, limits, chunk.start)
+    or not seams.can_repeat(sizes, limits, chunk.start - 1, chunk.owned_start)
+
+  decreases at
+
+  if at > 0 { context_is_full(plan, sizes, strengths, limits, at - 1) }
+}
+
 // The chunk is cut.chunks[source] with the next one folded in, if that's due, or else unchanged.
 pub spec fn comes_from(
   chunk: Chunk,

@@ -100,12 +100,6 @@ pub spec fn can_repeat(sizes: [Int], limits: Limits, start: Int, owned_start: In
     and size_between(sizes, start, owned_start + 1) <= limits.max_size
 }
 
-// A chunk repeats only what it may, and couldn't repeat one more item.
-pub spec fn is_full_context(sizes: [Int], limits: Limits, start: Int, owned_start: Int) -> Bool {
-  (start == owned_start or can_repeat(sizes, limits, start, owned_start))
-    and not can_repeat(sizes, limits, start - 1, owned_start)
-}
-
 // A chunk repeats as much as it may without starting before `earliest`.
 pub spec fn is_longest_context(
   sizes: [Int],
@@ -216,8 +210,9 @@ pub spec fn earliest_start(chunks: [Chunk], at: Int, strengths: [Int], limits: L
   }
 }
 
-// The chunk is as it was cut, before any tail is folded.
-pub spec fn is_as_cut(
+// What holds of every chunk, even one that took a tail. A fold may give up context that the rules
+// for a start would have kept, so this doesn't say that the chunk's start is allowed.
+pub spec fn is_well_cut(
   chunk: Chunk,
   sizes: [Int],
   strengths: [Int],
@@ -227,10 +222,19 @@ pub spec fn is_as_cut(
   keeps_limit(chunk, sizes, limits)
     and keeps_to_section(chunk, strengths, limits)
     and is_best_end(sizes, strengths, limits, chunk.start, chunk.owned_start, chunk.end)
-    and is_best_start(sizes, strengths, limits, earliest, chunk.start, chunk.owned_start, chunk.end)
-    and (limits.min_overlap is not none
-      or is_break(strengths, limits, chunk.start)
-      or is_full_context(sizes, limits, chunk.start, chunk.owned_start))
+    and is_unbeaten(sizes, strengths, limits, earliest, chunk.start, chunk.owned_start, chunk.end)
+}
+
+// The chunk is as it was cut, before any tail is folded, so its start is an allowed one too.
+pub spec fn is_as_cut(
+  chunk: Chunk,
+  sizes: [Int],
+  strengths: [Int],
+  limits: Limits,
+  earliest: Int,
+) -> Bool {
+  is_well_cut(chunk, sizes, strengths, limits, earliest)
+    and is_allowed_start(sizes, limits, earliest, chunk.start, chunk.owned_start)
 }
 
 // `tail` follows `before`, ends its section and owns less than min_tail, and all that the two own
@@ -282,17 +286,31 @@ pub spec fn took_tail(
   }
 }
 
+// What `split` and `split_measured` promise: the plan is for this list, and each of its chunks
+// follows the rules.
 pub spec fn follows_rules(plan: Plan, sizes: [Int], strengths: [Int], limits: Limits) -> Bool {
-  plan.item_count == sizes.size and every at, chunk in plan.chunks {
-    earliest = earliest_start(plan.chunks, at, strengths, limits)
-    keeps_limit(chunk, sizes, limits)
-      and keeps_to_section(chunk, strengths, limits)
-      and is_best_end(sizes, strengths, limits, chunk.start, chunk.owned_start, chunk.end)
-      and is_unbeaten(sizes, strengths, limits, earliest, chunk.start, chunk.owned_start, chunk.end)
-      and (took_tail(chunk, sizes, strengths, limits, earliest)
-        or (is_as_cut(chunk, sizes, strengths, limits, earliest)
-          and (at == 0 or not is_foldable(plan.chunks[at - 1], chunk, sizes, strengths, limits))))
+  plan.item_count == sizes.size and every at in 0..plan.chunks.size {
+    chunk_follows_rules(plan.chunks, at, sizes, strengths, limits)
   }
+}
+
+// `chunks[at]` is well cut. Either it took a tail, or it's just as it was cut and isn't a tail that
+// the chunk before it should have taken.
+pub spec fn chunk_follows_rules(
+  chunks: [Chunk],
+  at: Int,
+  sizes: [Int],
+  strengths: [Int],
+  limits: Limits,
+) -> Bool {
+  require 0 <= at < chunks.size
+
+  chunk = chunks[at]
+  earliest = earliest_start(chunks, at, strengths, limits)
+  is_well_cut(chunk, sizes, strengths, limits, earliest)
+    and (took_tail(chunk, sizes, strengths, limits, earliest)
+      or (is_allowed_start(sizes, limits, earliest, chunk.start, chunk.owned_start)
+        and (at == 0 or not is_foldable(chunks[at - 1], chunk, sizes, strengths, limits))))
 }
 
 // The chunks own the first `item_count` items, in order, with no gaps. Each repeats only items of

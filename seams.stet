@@ -102,24 +102,8 @@ fn make_plan(sizes: [Int], strengths: [Int], limits: Limits) -> Plan fails Negat
       not is_break(strengths, limits, position)
     }
 
-    invariant every chunk in chunks { keeps_limit(chunk, sizes, limits) }
-    invariant every chunk in chunks { keeps_to_section(chunk, strengths, limits) }
-
-    // A fold keeps this true, since a chunk can always end with its section.
-    invariant every chunk in chunks {
-      is_best_end(sizes, strengths, limits, chunk.start, chunk.owned_start, chunk.end)
-    }
-
-    invariant every at, chunk in chunks {
-      earliest = earliest_start(chunks, at, strengths, limits)
-      is_unbeaten(sizes, strengths, limits, earliest, chunk.start, chunk.owned_start, chunk.end)
-    }
-
-    invariant every at, chunk in chunks {
-      earliest = earliest_start(chunks, at, strengths, limits)
-      took_tail(chunk, sizes, strengths, limits, earliest)
-        or (is_as_cut(chunk, sizes, strengths, limits, earliest)
-          and (at == 0 or not is_foldable(chunks[at - 1], chunk, sizes, strengths, limits)))
+    invariant every at in 0..chunks.size {
+      chunk_follows_rules(chunks, at, sizes, strengths, limits)
     }
 
     // Only a section's last chunk can have taken a tail.
@@ -132,12 +116,6 @@ fn make_plan(sizes: [Int], strengths: [Int], limits: Limits) -> Plan fails Negat
         limits,
         earliest_start(chunks, chunks.size - 1, strengths, limits),
       )
-
-    // Unless the previous chunk's context was cut short, no context could reach back past it.
-    invariant limits.min_overlap is not none
-      or done == section.end
-      or is_break(strengths, limits, previous_start)
-      or not can_repeat(sizes, limits, previous_start - 1, done)
     decreases sizes.size - done
 
     if done == section.end {

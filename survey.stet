@@ -106,9 +106,6 @@ fn Survey.next_chunk(
   claim is_best_start(
     @sizes, @strengths, limits, previous_start, result.start, owned_start, result.end,
   )
-  claim if can_repeat(@sizes, limits, result.start - 1, result.end) {
-    can_repeat(@sizes, limits, result.start - 1, owned_start)
-  }
 
   proof @sizes_are_differences()
   is_oversized = @size(owned_start, owned_start + 1) > limits.max_size

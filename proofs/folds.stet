@@ -15,9 +15,7 @@ proof fn Survey.fold_keeps_rules(
   require is_as_cut(tail, @sizes, @strengths, limits, before.start)
   require is_foldable(before, tail, @sizes, @strengths, limits)
   require is_fold_of(chunk, before, tail, @sizes, limits)
-  require chunk.section == before.section
+  require keeps_limit(chunk, @sizes, limits) and chunk.section == before.section
   claim took_tail(chunk, @sizes, @strengths, limits, earliest)
-  claim keeps_to_section(chunk, @strengths, limits)
-  claim is_best_end(@sizes, @strengths, limits, chunk.start, chunk.owned_start, chunk.end)
-  claim is_unbeaten(@sizes, @strengths, limits, earliest, chunk.start, chunk.owned_start, chunk.end)
+  claim is_well_cut(chunk, @sizes, @strengths, limits, earliest)
 }
