@@ -6,7 +6,7 @@ pub module
 must not panic
 must terminate
 
-part limits, plan, rules, sections, survey, tails, proofs/cuts, proofs/folds
+part limits, plan, rules, search, sections, starts, survey, tails, proofs/cuts, proofs/folds
 
 pub data NegativeSize { item: Size, size: Int }
 pub data WrongStrengthCount { expected: Size, given: Size }
@@ -78,13 +78,7 @@ fn make_plan(sizes: [Int], strengths: [Int], limits: Limits) -> Plan fails Negat
     fail NegativeSize { item, size: sizes[item] }
   }
 
-  survey = Survey(sizes, strengths)
-  var known_ends: List<Size> = if limits.min_overlap is none {
-    []
-  } else {
-    List.filled(sizes.size, 0)
-  }
-
+  var search = Search(sizes, strengths, limits)
   var section = Section(0, 0, strengths, limits)
   var chunks = List<Chunk>(), previous_start: Size = 0, done: Size = 0
   while done < sizes.size {
@@ -94,7 +88,7 @@ fn make_plan(sizes: [Int], strengths: [Int], limits: Limits) -> Plan fails Negat
     }
 
     // A cut stays the best from its start as the boundaries before it are used up.
-    invariant survey.are_known_ends(known_ends, done, limits)
+    invariant search.is_ready_for(done)
 
     invariant section.end == section_end(strengths, limits, max(done - 1, 0))
     invariant section.number == section_number(strengths, limits, max(done - 1, 0))
@@ -123,12 +117,12 @@ fn make_plan(sizes: [Int], strengths: [Int], limits: Limits) -> Plan fails Negat
       previous_start = done  // As at the start of the list, there's nothing to repeat.
     }
 
-    var chunk = survey.next_chunk(edit known_ends, section, previous_start, done, limits)
-    if chunks.last() is some(before) and survey.should_fold(section, before, chunk, limits) {
+    var chunk = search.next_chunk(section, previous_start, done)
+    if chunks.last() is some(before) and search.survey.should_fold(section, before, chunk, limits) {
       spec earliest = earliest_start(chunks, chunks.size - 1, strengths, limits)
       spec tail = chunk
-      chunk = survey.fold(before, chunk, limits)
-      proof survey.fold_keeps_rules(chunk, before, tail, earliest, limits)
+      chunk = search.survey.fold(before, chunk, limits)
+      proof search.survey.fold_keeps_rules(chunk, before, tail, earliest, limits)
       _ = chunks.pop()
     }
 

@@ -2,11 +2,22 @@
 
 part of seams
 
-// Each known end that's past `owned_start` is the cut that its start leads to.
-spec fn Survey.are_known_ends(self, ends: [Size], owned_start: Int, limits: Limits) -> Bool {
-  (limits.min_overlap is none or ends.size == @sizes.size) and every start, end in ends {
-    end <= owned_start or leads_to(@sizes, @strengths, limits, start, owned_start, end)
-  }
+// The search can be asked for the chunk that owns the items from `owned_start` on.
+spec fn Search.is_ready_for(self, owned_start: Int) -> Bool {
+  starts = @starts else return @limits.min_overlap is none
+  starts.is_ready_for(@survey, owned_start, @limits)
+}
+
+// It was made for this list and these limits, and each known end that's past `owned_start` is the
+// cut that its start leads to.
+spec fn StartSearch.is_ready_for(self, survey: Survey, owned_start: Int, limits: Limits) -> Bool {
+  limits.min_overlap == @min_overlap
+    and @known_ends.size == survey.sizes.size
+    and every start, known in @known_ends {
+      if known is some(end) and end > owned_start {
+        leads_to(survey.sizes, survey.strengths, limits, start, owned_start, end)
+      }
+    }
 }
 
 proof fn Survey.start_has_one_cut(self, start: Int, owned_start: Int, end: Int, limits: Limits) {
