@@ -17,20 +17,18 @@ fn Search.new(sizes: [Int], strengths: [Int], limits: Limits) -> Search {
 
 // Returns the chunk of `section` that owns the items from `owned_start` on, and whose context
 // reaches back no further than `earliest`. The chunks have to be asked for in order.
-fn Search.next_chunk(edit self, section: Section, earliest: Size, owned_start: Size) -> Chunk {
-  proved require earliest <= owned_start < @survey.sizes.size
-  proved require section.end == section_end(@survey.strengths, @limits, owned_start)
+inline fn Search.next_chunk(
+  edit self,
+  section: Section,
+  earliest: Size,
+  owned_start: Size,
+) -> Chunk {
+  proved require section.matches(@survey.strengths, @limits)
+  proved require section.start <= earliest <= owned_start < section.end <= @survey.sizes.size
   proved require @is_ready_for(owned_start)
   claim @is_ready_for(result.end)
-  claim result.section == section.number
-  claim result.owned_start == owned_start and result.start >= earliest
-  claim keeps_limit(result, @survey.sizes, @limits)
-  claim is_best_end(
-    @survey.sizes, @survey.strengths, @limits, result.start, owned_start, result.end,
-  )
-  claim is_best_start(
-    @survey.sizes, @survey.strengths, @limits, earliest, result.start, owned_start, result.end,
-  )
+  claim result.owned_start == owned_start
+  claim is_as_cut(result, @survey.sizes, @survey.strengths, @limits, earliest)
 
   proof @survey.sizes_are_differences()
   is_oversized = @survey.size(owned_start, owned_start + 1) > @limits.max_size
@@ -42,12 +40,14 @@ fn Search.next_chunk(edit self, section: Section, earliest: Size, owned_start: S
     @survey.longest_span(section, earliest, owned_start, @limits)
   }
 
+  prove is_best_end(@survey.sizes, @survey.strengths, @limits, start, owned_start, end)
+  prove is_best_start(@survey.sizes, @survey.strengths, @limits, earliest, start, owned_start, end)
+  proof section.agrees_with_item(@survey.strengths, @limits, owned_start)
   size = Int(@survey.size(start, end))
   Chunk { start, owned_start, end, size, is_oversized, section: section.number }
 }
 
-// Returns the start of the longest context, and the cut that it leads to. This and the two searches
-// below are inline because, for small chunks, the calls would be a large part of the work.
+// Returns the start of the longest context, and the cut that it leads to.
 inline fn Survey.longest_span(
   self,
   section: Section,
