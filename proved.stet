@@ -86,23 +86,49 @@ pub proof fn chapters_are_never_mixed(
   }
 }
 
-// A reader gets less context than min_overlap only if one more item can't be had: it's across a
-// break, it wasn't in the chunk before, or it doesn't fit. With a min_tail, it has to fit beside
-// all that a section's last chunk owns.
+// A reader gets less context than min_overlap, or than the overlap if there's none, only when one
+// more item can't be had. Neither this nor its three helpers use anything from rules.stet.
 pub proof fn context_is_never_starved(sizes: [Int], strengths: [Int], limits: Limits, at: Size) {
   claim if seams.split_measured(sizes, strengths, limits) returns plan
       and 0 < at < plan.chunks.size {
     chunk = plan.chunks[at]
-    chunk.repeated(sizes).sum() >= (limits.min_overlap else limits.overlap)
-      or chunk.start == plan.chunks[at - 1].start
-      or (limits.break_strength is some(chapter) and strengths[chunk.start - 1] >= chapter)
-      or sizes[chunk.start - 1..chunk.owned_start].sum() > limits.overlap
-      or sizes[chunk.start - 1..chunk.owned_start + 1].sum() > limits.max_size
-      or (limits.min_tail > 0
-        and (chunk.end == sizes.size
-          or (limits.break_strength is some(chapter) and strengths[chunk.end - 1] >= chapter))
-        and sizes[chunk.start - 1..chunk.end].sum() > limits.max_size)
+    has_enough = chunk.repeated(sizes).sum() >= (limits.min_overlap else limits.overlap)
+    repeats_whole_chunk = chunk.start == plan.chunks[at - 1].start
+    has_enough
+      or repeats_whole_chunk
+      or is_chapter_edge(chunk.start, strengths, limits)
+      or has_no_room_to_repeat_more(chunk, sizes, limits)
+      or is_full_last_chunk(chunk, sizes, strengths, limits)
   }
+}
+
+// A chapter begins or ends at `position`: it's one of the list's ends, or a break.
+pub spec fn is_chapter_edge(position: Int, strengths: [Int], limits: Limits) -> Bool {
+  if not (0 < position <= strengths.size) { return true }
+  limits.break_strength is some(chapter) and strengths[position - 1] >= chapter
+}
+
+// One more repeated item would be over the overlap, or leave no room for the first owned item.
+pub spec fn has_no_room_to_repeat_more(chunk: Chunk, sizes: [Int], limits: Limits) -> Bool {
+  require 0 < chunk.start and chunk.end <= sizes.size
+
+  sizes[chunk.start - 1..chunk.owned_start].sum() > limits.overlap
+    or sizes[chunk.start - 1..chunk.owned_start + 1].sum() > limits.max_size
+}
+
+// With a min_tail, a chapter's last chunk may have taken a tail, so one more repeated item has to
+// fit beside all that it owns. This one's wouldn't.
+pub spec fn is_full_last_chunk(
+  chunk: Chunk,
+  sizes: [Int],
+  strengths: [Int],
+  limits: Limits,
+) -> Bool {
+  require 0 < chunk.start and chunk.end <= sizes.size
+
+  limits.min_tail > 0
+    and is_chapter_edge(chunk.end, strengths, limits)
+    and sizes[chunk.start - 1..chunk.end].sum() > limits.max_size
 }
 
 // Without a min_overlap, a chunk that took no tail repeats all that it may, back to its section's

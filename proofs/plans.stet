@@ -81,6 +81,8 @@ spec fn are_in_step(
       == seams.earliest_start(folded.chunks, at, strengths, limits)
 }
 
+// The rules allow only one cut, so a chunk that took a tail was made from the next two chunks of
+// `cut`, and any other is the next one itself.
 proof fn one_chunk_agrees(
   cut: Plan,
   folded: Plan,
@@ -96,11 +98,8 @@ proof fn one_chunk_agrees(
 
   spec chunk = folded.chunks[at]
   spec earliest = seams.earliest_start(folded.chunks, at, strengths, limits)
-  spec is_fold = source + 1 < cut.chunks.size
-    and seams.is_foldable(cut.chunks[source], cut.chunks[source + 1], sizes, strengths, limits)
-    and seams.is_fold_of(chunk, cut.chunks[source], cut.chunks[source + 1], sizes, limits)
   claim if seams.took_tail(chunk, sizes, strengths, limits, earliest) {
-    is_fold
+    chunk != cut.chunks[source] and comes_from(chunk, cut, source, sizes, strengths, limits)
   } else {
     chunk == cut.chunks[source]
   }
@@ -115,7 +114,7 @@ proof fn one_chunk_agrees(
           and seams.is_as_cut(tail, sizes, strengths, limits, before.start)
           and seams.is_foldable(before, tail, sizes, strengths, limits)
           and seams.is_fold_of(chunk, before, tail, sizes, limits) {
-        is_fold
+        cut.chunks[source] == before and cut.chunks.get(source + 1) == tail
       }
     } by {
       cut_ignores_min_tail(before, sizes, strengths, plain, limits, earliest)
@@ -127,6 +126,7 @@ proof fn one_chunk_agrees(
   }
 }
 
+// Walks both plans together, passing two chunks of `cut` at each fold.
 proof fn the_rest_agree(
   cut: Plan,
   folded: Plan,
@@ -150,6 +150,8 @@ proof fn the_rest_agree(
   one_chunk_agrees(cut, folded, sizes, strengths, plain, limits, source, at)
   if at + 1 < folded.chunks.size {
     next = source + if folded.chunks[at] == cut.chunks[source] { 1 } else { 2 }
+
+    // It takes the next chunk to show that an unchanged one had no tail to take.
     one_chunk_agrees(cut, folded, sizes, strengths, plain, limits, next, at + 1)
     the_rest_agree(cut, folded, sizes, strengths, plain, limits, next, at + 1)
   }
