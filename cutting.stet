@@ -9,6 +9,7 @@ fn make_plan(sizes: [Int], strengths: [Int], limits: Limits) -> Plan {
   var search = Search(sizes, strengths, limits)
   var chunks = List<Chunk>(), number: Size = 0, done: Size = 0
   while done < sizes.size {
+    // The sections before `done` are finished, and no later one changes their chunks.
     invariant search.is_ready_for(done) and search.is_cut_up_to(chunks, done)
     invariant done == sizes.size or begins_section(strengths, limits, done, number)
     decreases sizes.size - done
@@ -49,6 +50,5 @@ inline fn Search.cut_section(edit self, section: Section, edit chunks: List<Chun
     }
   }
 
-  proof @push_keeps_rules(chunks, chunk)
   chunks.push(chunk)
 }

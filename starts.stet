@@ -35,7 +35,6 @@ fn StartSearch.best_span(
 
   proof survey.sizes_are_differences()
   (longest, first_end) = survey.longest_span(section, earliest, owned_start, limits)
-  proof survey.start_has_one_cut(longest, owned_start, first_end, limits)
   proof survey.allowed_starts(earliest, longest, owned_start, limits)
 
   var best_start = longest, best_end = first_end, end = first_end

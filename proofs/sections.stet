@@ -1,4 +1,5 @@
-// What's known of a plan's chunks while it's being cut. Nothing here is compiled.
+// Why cutting one section after another gives a plan that follows the rules. Nothing here is
+// compiled.
 
 part of seams
 
@@ -14,6 +15,7 @@ spec fn Section.matches(self, strengths: [Int], limits: Limits) -> Bool {
     and @end == section_end(strengths, limits, @start)
 }
 
+// The rules speak of the section that has an item, and for any of its items, that's this one.
 proof fn Section.agrees_with_item(self, strengths: [Int], limits: Limits, item: Int) {
   require @matches(strengths, limits) and @start <= item < @end
   claim section_number(strengths, limits, item) == @number
@@ -23,8 +25,6 @@ proof fn Section.agrees_with_item(self, strengths: [Int], limits: Limits, item: 
 proof fn Section.is_followed_by_next(self, strengths: [Int], limits: Limits) {
   require @matches(strengths, limits) and @end <= strengths.size
   claim begins_section(strengths, limits, @end, @number + 1)
-
-  @agrees_with_item(strengths, limits, @end - 1)
 }
 
 // The chunks own the items before `done`, once each and in order, and they follow the rules.
