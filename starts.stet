@@ -38,12 +38,14 @@ fn StartSearch.best_span(
   proof survey.allowed_starts(earliest, longest, owned_start, limits)
 
   var best_start = longest, best_end = first_end, end = first_end
+  var best_ranks = (survey.rank(best_end), survey.rank(best_start))
   for start in longest + 1..owned_start + 1 {
     invariant @is_ready_for(survey, owned_start, limits)
     invariant leads_to(sizes, strengths, limits, start - 1, owned_start, end)
 
     // The best cut so far is the one that its start leads to.
     invariant leads_to(sizes, strengths, limits, best_start, owned_start, best_end)
+    invariant best_ranks == (survey.rank(best_end), survey.rank(best_start))
     invariant longest <= best_start < start
     invariant is_allowed_start(sizes, limits, earliest, best_start, owned_start)
     invariant every other in longest..start {
@@ -69,9 +71,8 @@ fn StartSearch.best_span(
     }
 
     proof survey.start_has_one_cut(start, owned_start, end, limits)
-    if (survey.rank(end), survey.rank(start)) > (survey.rank(best_end), survey.rank(best_start)) {
-      (best_start, best_end) = (start, end)
-    }
+    ranks = (survey.rank(end), survey.rank(start))
+    if ranks > best_ranks { (best_start, best_end, best_ranks) = (start, end, ranks) }
   }
 
   (best_start, best_end)
