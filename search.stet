@@ -6,13 +6,17 @@ part of seams
 // `starts` is there just when the limits have a min_overlap.
 type Search { survey: Survey, limits: Limits, starts: StartSearch? }
 
-fn Search.new(sizes: [Int], strengths: [Int], limits: Limits) -> Search {
+// This is inline so that a short list doesn't pay to copy the result.
+inline fn Search.new(sizes: [Int], strengths: [Int], limits: Limits) -> Search {
   proved require strengths.size == max(sizes.size - 1, 0) and every size in sizes { size >= 0 }
   claim result.survey.sizes == sizes and result.survey.strengths == strengths
   claim result.limits == limits and result.is_ready_for(0)
 
-  starts = limits.min_overlap.map(min_overlap => StartSearch(min_overlap, sizes.size))
-  Search { survey: Survey(sizes, strengths), limits, starts }
+  Search {
+    survey: Survey(sizes, strengths),
+    limits,
+    starts: limits.min_overlap.map(min_overlap => StartSearch(min_overlap, sizes.size)),
+  }
 }
 
 // Returns the chunk of `section` that owns the items from `owned_start` on, and whose context
